@@ -1,0 +1,31 @@
+// The ways that a transfer can fail, and the reasons that a device can stay paused.
+
+pub type TransferError =
+  | no_answer    // The device didn't respond.
+  | line_held    // Some device is holding a line, so the bus needs a recovery.
+  | unconfirmed  // It was cut off or timed out on the bus, and may have taken effect.
+
+pub TransferError is Shown {
+  fn text(self) -> Text {
+    match self {
+      :no_answer => "the device didn't answer"
+      :line_held => "a device is holding the line"
+      :unconfirmed => "the transfer didn't finish, and may have taken effect"
+    }
+  }
+}
+
+pub type PauseReason =
+  | transfer_failed(TransferError)  // One of its handler's transfers failed.
+  | handler_failed(Text)            // Its handler gave up, for this reason.
+  | behind(Text)                    // Its multiplexer, which has this name, is paused.
+
+pub PauseReason is Shown {
+  fn text(self) -> Text {
+    match self {
+      :transfer_failed(error) => "{error}"
+      :handler_failed(reason) => reason
+      :behind(mux) => "it's behind {mux}, which is paused"
+    }
+  }
+}
