@@ -1,0 +1,92 @@
+// One recovery at a time, with no other traffic.
+
+import reinit { Bus, DuplicateName, HandlerFailed, Paused, Report, supervise }
+import tasks
+import ./rig { configure, register_rig, setup }
+
+with reinit
+
+test "a recovery resets the bus, and then runs each handler once, multiplexers first" {
+  supervise(supervisor => {
+    _ = register_rig(edit supervisor)
+    expect Bus.events.is_empty()
+    expect supervisor.recover()
+      == Report { resumed: ["outer", "inner", "sensor", "valve"], paused: [] }
+    expect Bus.events == [
+      :reset,
+      :transfer("outer", setup),
+      :transfer("inner", setup),
+      :transfer("sensor", setup),
+      :transfer("valve", setup),
+    ]
+  })
+}
+
+test "a bus with no devices can be recovered" {
+  expect supervise(supervisor => supervisor.recover()) == Report { resumed: [], paused: [] }
+}
+
+test "what's behind a failed multiplexer is left alone until a later recovery" {
+  supervise(supervisor => {
+    _ = register_rig(edit supervisor)
+    Bus.unplug("outer")
+    expect supervisor.recover() == Report {
+      resumed: ["valve"],
+      paused: [
+        Paused { name: "outer", reason: :transfer_failed(:no_answer) },
+        Paused { name: "inner", reason: :behind("outer") },
+        Paused { name: "sensor", reason: :behind("inner") },
+      ],
+    }
+
+    expect Bus.events == [:reset, :transfer("valve", setup)]
+
+    Bus.plug_in("outer")
+    expect supervisor.recover().resumed == ["outer", "inner", "sensor", "valve"]
+  })
+}
+
+test "a handler can read its device's reply, and give up with a reason of its own" {
+  supervise(supervisor => {
+    for name in ["left", "right"] {
+      _ = supervisor.register(name, link => {
+        if link.transfer([0x0f]) != [0x33] {
+          fail HandlerFailed { reason: "{name} is the wrong chip" }
+        }
+      })
+    }
+
+    Bus.set_reply("right", [0x0f], [0x33])
+    expect supervisor.recover() == Report {
+      resumed: ["right"],
+      paused: [Paused { name: "left", reason: :handler_failed("left is the wrong chip") }],
+    }
+  })
+}
+
+test "no handler runs if the reset fails" {
+  supervise(supervisor => {
+    _ = register_rig(edit supervisor)
+    Bus.fail_next_reset()
+    expect supervisor.recover() fails :reset_failed
+    expect Bus.events.is_empty()
+  })
+}
+
+test "a recovery stops at its caller's deadline" {
+  supervise(supervisor => {
+    _ = supervisor.register("slow", _ => { _ = tasks.sleep(1m) })
+    _ = supervisor.register("valve", link => configure(link))
+    expect tasks.limit_waits(1s, () => supervisor.recover()) fails :canceled
+    expect Bus.events == [:reset]
+  })
+}
+
+test "a name can't be registered twice" {
+  supervise(supervisor => {
+    _ = supervisor.register("valve", link => configure(link))
+    expect supervisor.register("valve", _ => {}) fails DuplicateName { name: "valve" }
+    expect supervisor.recover().resumed == ["valve"]
+    expect Bus.received("valve") == [setup]
+  })
+}

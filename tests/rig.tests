@@ -1,0 +1,20 @@
+// The devices and handlers that the tests share.
+
+import reinit { Device, Link, Supervisor }
+
+// The request that the handlers send.
+pub const setup: List<u8> = [0xc0]
+
+pub fn configure(link: Link) { _ = link.transfer(setup) }
+
+// The sensor is behind the inner multiplexer, which is behind the outer one. The valve is on the
+// bus itself.
+pub data Rig { outer: Device, inner: Device, sensor: Device, valve: Device }
+
+pub fn register_rig(edit supervisor: Supervisor) -> Rig {
+  outer = supervisor.register("outer", link => configure(link))
+  inner = supervisor.register("inner", behind: outer, link => configure(link))
+  sensor = supervisor.register("sensor", behind: inner, link => configure(link))
+  valve = supervisor.register("valve", link => configure(link))
+  Rig { outer, inner, sensor, valve }
+}
