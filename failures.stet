@@ -3,6 +3,7 @@
 pub type TransferError =
   | no_answer    // The device didn't respond.
   | line_held    // Some device is holding a line, so the bus needs a recovery.
+  | withdrawn    // Its caller was canceled or ran out of time before it was sent.
   | unconfirmed  // It was cut off or timed out on the bus, and may have taken effect.
 
 pub TransferError is Shown {
@@ -10,6 +11,7 @@ pub TransferError is Shown {
     match self {
       :no_answer => "the device didn't answer"
       :line_held => "a device is holding the line"
+      :withdrawn => "the transfer was withdrawn before it was sent"
       :unconfirmed => "the transfer didn't finish, and may have taken effect"
     }
   }

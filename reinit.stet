@@ -1,18 +1,20 @@
-// Runs drivers' re-initialization handlers after a shared serial bus has been reset.
+// Runs drivers' re-initialization handlers after a shared serial bus has been reset, and holds each
+// device's transfers until its handler has succeeded.
 
 pub module
 
 part scheduler
 
 import runs
-import tasks
+import tasks { Notify }
 import ./failures
+import ./line { Line, Purpose, Request }
 import ./roster { Entry, Roster }
 
 pub type TransferError = failures.TransferError
 pub type PauseReason = failures.PauseReason
 
-// The hardware, which the daemon provides in its own protocol.
+// The hardware, which the daemon provides in its own protocol. It gets one call at a time.
 pub port Bus {
   // Frees the lines. Every device loses its configuration.
   reset() within forever -> done | failed
@@ -99,6 +101,17 @@ fn Supervisor.has(self, device: Device) -> Bool {
   device.position < @drivers.size and @drivers[device.position].device == device
 }
 
+// Sends a request to a device, and returns its reply. It waits in the queue while the bus is busy
+// or the device is paused, which may be until a later recovery, so give it a deadline if the
+// request would go stale.
+pub fn Supervisor.transfer(self, device: Device, request: [u8]) -> List<u8> fails TransferError
+    uses Bus, Traffic, tasks {
+  require @has(device), "the device is another Supervisor's"
+
+  _place = wait_for_bus(:transfer(device.position)) else fail :withdrawn
+  send(device, request)
+}
+
 // Pauses every device, resets the bus, and runs the handlers one at a time, in the order that they
 // were registered. A handler that fails doesn't fail the recovery, but shows in the report.
 pub fn Supervisor.recover(self) -> Report fails RecoveryError uses Bus, Traffic, tasks {
@@ -109,6 +122,7 @@ pub fn Supervisor.recover(self) -> Report fails RecoveryError uses Bus, Traffic,
 }
 
 fn reset_bus() fails RecoveryError {
+  _place = wait_for_bus(:recovery) else fail :canceled
   if Bus.reset() is not :done {
     fail if tasks.is_canceled() { RecoveryError.canceled } else { :reset_failed }
   }
@@ -135,7 +149,8 @@ fn run_handler(driver: Driver) -> PauseReason? {
 }
 
 // Sends a request to the device that's being set up, and returns its reply.
-pub fn Link.transfer(self, request: [u8]) -> List<u8> fails TransferError uses Bus {
+pub fn Link.transfer(self, request: [u8]) -> List<u8> fails TransferError uses Bus, Traffic, tasks {
+  _place = wait_for_bus(:recovery) else fail :withdrawn
   send(@device, request)
 }
 

@@ -2,21 +2,25 @@ part of reinit
 
 // The state behind the Traffic port. Handlers can't be kept in shared state, so they stay in the
 // Supervisor, at the same positions as their devices have in the roster.
-pub port type Scheduler { roster: Roster, is_attached: Bool = false }
+pub port type Scheduler { roster: Roster, line: Line, is_attached: Bool = false }
 
-pub fn Scheduler.new() -> Scheduler { Scheduler { roster: Roster.new() } }
+pub fn Scheduler.new() -> Scheduler { Scheduler { roster: Roster.new(), line: Line.new() } }
 
 // Returns false if a Supervisor has already used this Scheduler.
 internal fn Scheduler.attach(edit self) -> Bool { not replace(edit @is_attached, true) }
 
 internal fn Scheduler.add(edit self, name: Str, mux: Size?) { @roster.add(Entry { name, mux }) }
 
-internal fn Scheduler.begin_recovery(edit self) { _ = @roster.begin_recovery() }
+internal fn Scheduler.begin_recovery(edit self) uses tasks {
+  _ = @roster.begin_recovery()
+  @wake_next()
+}
 
 internal fn Scheduler.obstacle(self, position: Size) -> PauseReason? { @roster.obstacle(position) }
 
-internal fn Scheduler.record(edit self, position: Size, take failure: PauseReason?) {
+internal fn Scheduler.record(edit self, position: Size, take failure: PauseReason?) uses tasks {
   @roster.record(position, failure)
+  @wake_next()
 }
 
 internal fn Scheduler.report(self) -> Report {
@@ -30,4 +34,36 @@ internal fn Scheduler.report(self) -> Report {
   }
 
   report
+}
+
+internal fn Scheduler.join(edit self, ticket: Notify, purpose: Purpose) {
+  @line.join(Request { ticket, purpose })
+}
+
+internal fn Scheduler.try_start(edit self, ticket: Notify) -> Bool {
+  @line.try_start(ticket, @roster)
+}
+
+internal fn Scheduler.leave(edit self, ticket: Notify) uses tasks {
+  @line.leave(ticket)
+  @wake_next()
+}
+
+// Call this after any change that could put another ticket first. It wakes just that one, so a long
+// queue doesn't wake all of its tasks for each transfer.
+fn Scheduler.wake_next(self) {
+  if @line.next(@roster) is some(ticket) { ticket.wake_all() }
+}
+
+// A place in the queue, and then the use of the bus. It's given up however its task ends.
+unique type Place { ticket: Notify } cleanup Traffic.leave(ticket)
+
+// Waits for the bus, which is the caller's until it drops the result. Returns none if the caller is
+// canceled or runs out of time first.
+fn wait_for_bus(purpose: Purpose) -> Place? {
+  ticket = Notify.new()
+  place = Place { ticket }
+  Traffic.join(ticket, purpose)
+  has_bus = ticket.wait_until(() => Traffic.try_start(ticket))
+  if has_bus and not tasks.is_canceled() { place } else { none }
 }

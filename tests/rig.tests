@@ -1,6 +1,7 @@
 // The devices and handlers that the tests share.
 
 import reinit { Device, Link, Supervisor }
+import tasks
 
 // The request that the handlers send.
 pub const setup: List<u8> = [0xc0]
@@ -18,3 +19,6 @@ pub fn register_rig(edit supervisor: Supervisor) -> Rig {
   valve = supervisor.register("valve", link => configure(link))
   Rig { outer, inner, sensor, valve }
 }
+
+// Lets the other tasks run until they're all waiting.
+pub fn settle() { _ = tasks.sleep(1s) }
