@@ -15,6 +15,7 @@ pub shared type FakeBus {
   replies: Map<(Text, List<u8>), List<u8>> = Map(),
   unplugged: Set<Text> = Set(),
   is_line_held: Bool = false,
+  is_hung: Bool = false,
   has_reset_fault: Bool = false,
 }
 
@@ -32,6 +33,9 @@ pub fn FakeBus.plug_in(edit self, device: Str) { @unplugged.swap_remove(device) 
 
 // Every transfer gets `:line_held` until the bus has been reset.
 pub fn FakeBus.hold_line(edit self) { @is_line_held = true }
+
+// No transfer ever finishes until the bus has been reset.
+pub fn FakeBus.hang(edit self) { @is_hung = true }
 
 pub fn FakeBus.fail_next_reset(edit self) { @has_reset_fault = true }
 
@@ -52,11 +56,13 @@ pub FakeBus is Bus {
   fn reset(edit self) -> Bus.reset {
     if replace(edit @has_reset_fault, false) { return :failed }
     @is_line_held = false
+    @is_hung = false
     @events.push(:reset)
     :done
   }
 
   fn transfer(edit self, device: Str, request: [u8]) -> Bus.transfer {
+    if @is_hung { return :timed_out }  // From a fake, this means that there's no answer yet.
     if @is_line_held { return :line_held }
     if @unplugged.has(device) { return :no_answer }
     @events.push(:transfer(device, request))

@@ -14,7 +14,8 @@ import ./roster { Entry, Roster }
 pub type TransferError = failures.TransferError
 pub type PauseReason = failures.PauseReason
 
-// The hardware, which the daemon provides in its own protocol. It gets one call at a time.
+// The hardware, which the daemon provides in its own protocol. It gets one call at a time. It sets
+// its own timeouts, and has to return promptly once it's canceled, since a recovery waits for that.
 pub port Bus {
   // Frees the lines. Every device loses its configuration.
   reset() within forever -> done | failed
@@ -58,12 +59,16 @@ pub DuplicateName is Shown {
 }
 
 // Why a recovery didn't finish. The devices that it hadn't resumed stay paused until the next one.
-pub type RecoveryError = reset_failed | canceled
+pub type RecoveryError =
+  | reset_failed
+  | superseded  // Another recovery has started, and takes over.
+  | canceled    // Its caller was canceled or ran out of time.
 
 pub RecoveryError is Shown {
   fn text(self) -> Text {
     match self {
       :reset_failed => "the bus couldn't be reset"
+      :superseded => "another recovery has started"
       :canceled => "the recovery was canceled"
     }
   }
@@ -109,31 +114,52 @@ pub fn Supervisor.transfer(self, device: Device, request: [u8]) -> List<u8> fail
   require @has(device), "the device is another Supervisor's"
 
   _place = wait_for_bus(:transfer(device.position)) else fail :withdrawn
-  send(device, request)
+
+  // A transfer that hangs would otherwise keep the bus from the recovery that's meant to free it.
+  cancel_if_obsolete(() => not Traffic.is_ready(device.position), () => send(device, request))
 }
 
 // Pauses every device, resets the bus, and runs the handlers one at a time, in the order that they
 // were registered. A handler that fails doesn't fail the recovery, but shows in the report.
+//
+// It may be called at any time. Whatever has the bus is canceled, and so is an earlier recovery,
+// which fails with `:superseded`.
 pub fn Supervisor.recover(self) -> Report fails RecoveryError uses Bus, Traffic, tasks {
-  Traffic.begin_recovery()
-  reset_bus()
-  for position, driver in @drivers { take_turn(position, driver) }
+  // A caller that can't finish a recovery mustn't pause the devices or supersede one that can.
+  if tasks.is_canceled() { fail :canceled }
+
+  recovery = RecoveryInProgress { number: Traffic.begin_recovery() }
+  number = recovery.number
+  cancel_if_obsolete(() => Traffic.is_superseded(number), () => @run_recovery(number))
+}
+
+fn Supervisor.run_recovery(self, recovery: Int) -> Report fails RecoveryError {
+  // An earlier recovery's handler could otherwise write to its device after this reset.
+  if not wait_for_earlier_recoveries(recovery) { fail interruption(recovery) else :canceled }
+  if not reset_bus() { fail interruption(recovery) else :reset_failed }
+
+  for position, driver in @drivers {
+    if interruption(recovery) is some(error) { fail error }
+    failure = Traffic.obstacle(position) else run_handler(driver)
+
+    // A cancel cuts a handler's waits short, so it may have returned before its device was ready.
+    if interruption(recovery) is some(error) { fail error }
+    Traffic.record(recovery, position, failure)
+  }
+
+  if interruption(recovery) is some(error) { fail error }
   Traffic.report()
 }
 
-fn reset_bus() fails RecoveryError {
-  _place = wait_for_bus(:recovery) else fail :canceled
-  if Bus.reset() is not :done {
-    fail if tasks.is_canceled() { RecoveryError.canceled } else { :reset_failed }
-  }
+// Says why a recovery has to stop, if it does.
+fn interruption(recovery: Int) -> RecoveryError? {
+  if Traffic.is_superseded(recovery) { return :superseded }
+  if tasks.is_canceled() { :canceled } else { none }
 }
 
-fn take_turn(position: Size, driver: Driver) fails RecoveryError {
-  failure = Traffic.obstacle(position) else run_handler(driver)
-
-  // A cancel cuts a handler's waits short, so it may have returned before its device was ready.
-  if tasks.is_canceled() { fail :canceled }
-  Traffic.record(position, failure)
+fn reset_bus() -> Bool {
+  _place = wait_for_bus(:recovery) else return false
+  Bus.reset() is :done
 }
 
 // Returns none if the handler succeeds.

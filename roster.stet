@@ -71,18 +71,28 @@ pub fn Roster.obstacle(self, position: Size) -> PauseReason? {
   if @is_ready(mux) { none } else { :behind(@devices[mux].name) }
 }
 
-// Ends a device's turn in the latest recovery. `failure` is none if its handler succeeded.
-pub fn Roster.record(edit self, position: Size, take failure: PauseReason?) {
-  require @recoveries > 0 and position == @outcomes.size and position < @devices.size
+// Ends a device's turn in a recovery. `failure` is none if its handler succeeded.
+pub fn Roster.record(edit self, recovery: Int, position: Size, take failure: PauseReason?) {
+  require recovery != @recoveries
+    or (recovery > 0 and position == @outcomes.size and position < @devices.size)
+
+  // A recovery that has been superseded changes nothing.
+  claim if recovery != @recoveries { identical(self, old self) }
 
   // The device resumes exactly when its handler succeeded and its multiplexer has resumed.
-  claim @is_ready(position)
-    == (old failure is none and (@devices[position].mux is not some(mux) or @is_ready(mux)))
+  claim if recovery == @recoveries {
+    @is_ready(position)
+      == (old failure is none and (@devices[position].mux is not some(mux) or @is_ready(mux)))
+  }
 
   // No other device is affected.
-  claim @outcomes.size == position + 1 and @outcomes[..position] == old @outcomes
+  claim if recovery == @recoveries {
+    @outcomes.size == position + 1 and @outcomes[..position] == old @outcomes
+  }
+
   claim @devices == old @devices and @recoveries == old @recoveries
 
+  if recovery != @recoveries { return }
   reason = @obstacle(position) else failure
   @outcomes.push(if reason is some(why) { :paused(why) } else { :resumed })
 }

@@ -24,15 +24,15 @@ test "devices are ready until a recovery begins, and then resume one at a time" 
   expect roster.ready_names() == ["outer", "inner", "sensor", "valve"]
   expect roster.begin_recovery() == 1
   expect roster.ready_names().is_empty()
-  roster.record(0, none)
+  roster.record(1, 0, none)
   expect roster.ready_names() == ["outer"]
 }
 
 test "a failed multiplexer pauses everything behind it, and nothing else" {
   var roster = nested_roster()
   _ = roster.begin_recovery()
-  roster.record(0, broken)
-  for position in 1..4 { roster.record(position, none) }
+  roster.record(1, 0, broken)
+  for position in 1..4 { roster.record(1, position, none) }
   expect roster.outcomes
     == [:paused(broken), :paused(:behind("outer")), :paused(:behind("inner")), :resumed]
 }
@@ -40,8 +40,16 @@ test "a failed multiplexer pauses everything behind it, and nothing else" {
 test "a new recovery forgets what the last one did" {
   var roster = nested_roster()
   _ = roster.begin_recovery()
-  for position in 0..4 { roster.record(position, none) }
+  for position in 0..4 { roster.record(1, position, none) }
   expect roster.begin_recovery() == 2
+  expect roster.ready_names().is_empty()
+}
+
+test "a handler that finishes after the next recovery has begun resumes nothing" {
+  var roster = nested_roster()
+  first = roster.begin_recovery()
+  _ = roster.begin_recovery()
+  roster.record(first, 0, none)
   expect roster.ready_names().is_empty()
 }
 

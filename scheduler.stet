@@ -2,24 +2,55 @@ part of reinit
 
 // The state behind the Traffic port. Handlers can't be kept in shared state, so they stay in the
 // Supervisor, at the same positions as their devices have in the roster.
-pub port type Scheduler { roster: Roster, line: Line, is_attached: Bool = false }
+pub port type Scheduler {
+  roster: Roster,
+  line: Line,
+  is_attached: Bool = false,
 
-pub fn Scheduler.new() -> Scheduler { Scheduler { roster: Roster.new(), line: Line.new() } }
+  // The recoveries whose calls haven't ended. One that's superseded is here until it has stopped.
+  unfinished: Set<Int> = Set(),
+
+  // This is woken whenever a recovery begins or ends.
+  recovery_changed: Notify,
+}
+
+pub fn Scheduler.new() -> Scheduler uses tasks {
+  Scheduler { roster: Roster.new(), line: Line.new(), recovery_changed: Notify.new() }
+}
 
 // Returns false if a Supervisor has already used this Scheduler.
 internal fn Scheduler.attach(edit self) -> Bool { not replace(edit @is_attached, true) }
 
 internal fn Scheduler.add(edit self, name: Str, mux: Size?) { @roster.add(Entry { name, mux }) }
 
-internal fn Scheduler.begin_recovery(edit self) uses tasks {
-  _ = @roster.begin_recovery()
+internal fn Scheduler.begin_recovery(edit self) -> Int uses tasks {
+  recovery = @roster.begin_recovery()
+  @unfinished.add(recovery)
+  @recovery_changed.wake_all()
   @wake_next()
+  recovery
 }
+
+internal fn Scheduler.end_recovery(edit self, recovery: Int) uses tasks {
+  @unfinished.swap_remove(recovery)
+  @recovery_changed.wake_all()
+}
+
+internal fn Scheduler.recovery_changes(self) -> Notify { @recovery_changed }
+
+internal fn Scheduler.is_superseded(self, recovery: Int) -> Bool { recovery != @roster.recoveries }
+
+internal fn Scheduler.is_alone(self, recovery: Int) -> Bool {
+  @unfinished.all(each => each == recovery)
+}
+
+internal fn Scheduler.is_ready(self, position: Size) -> Bool { @roster.is_ready(position) }
 
 internal fn Scheduler.obstacle(self, position: Size) -> PauseReason? { @roster.obstacle(position) }
 
-internal fn Scheduler.record(edit self, position: Size, take failure: PauseReason?) uses tasks {
-  @roster.record(position, failure)
+internal fn Scheduler.record(edit self, recovery: Int, position: Size, take failure: PauseReason?)
+    uses tasks {
+  @roster.record(recovery, position, failure)
   @wake_next()
 }
 
@@ -66,4 +97,20 @@ fn wait_for_bus(purpose: Purpose) -> Place? {
   Traffic.join(ticket, purpose)
   has_bus = ticket.wait_until(() => Traffic.try_start(ticket))
   if has_bus and not tasks.is_canceled() { place } else { none }
+}
+
+// Counts a recovery as unfinished until it's dropped, however its task ends.
+unique type RecoveryInProgress { number: Int } cleanup Traffic.end_recovery(number)
+
+// Returns false if the caller is canceled or runs out of time first.
+fn wait_for_earlier_recoveries(recovery: Int) -> Bool {
+  Traffic.recovery_changes().wait_until(() => Traffic.is_alone(recovery))
+}
+
+// Calls `work`, and cancels its waits if a new recovery makes `is_obsolete` true.
+fn cancel_if_obsolete<R, E>(
+  is_obsolete: concurrent nonblocking fn() -> Bool,
+  work: fn() -> R fails E,
+) -> R fails E {
+  tasks.cancel_when(work, () => { _ = Traffic.recovery_changes().wait_until(is_obsolete) })
 }

@@ -1,0 +1,104 @@
+// A recovery that starts while the bus is busy, or while another recovery is running.
+
+import reinit { Bus, Supervisor, supervise }
+import tasks
+import ./rig { configure, register_rig, settle, setup }
+
+with reinit
+
+// Starts a recovery, and another once that's waiting. Returns the devices that the second resumed.
+fn recover_twice(supervisor: Supervisor) -> List<Text> {
+  (_, report) = tasks.all(
+    () => { expect supervisor.recover() fails :superseded },
+    () => {
+      settle()
+      supervisor.recover()
+    },
+  )
+
+  report.resumed
+}
+
+test "a second recovery abandons the first, and runs each handler once" {
+  supervise(supervisor => {
+    _ = supervisor.register("mux", link => configure(link))
+    _ = supervisor.register("heater", link => {
+      _ = link.transfer([1])
+      _ = tasks.sleep(1m)
+      _ = link.transfer([2])
+    })
+
+    _ = supervisor.register("valve", link => configure(link))
+    expect recover_twice(supervisor) == ["mux", "heater", "valve"]
+    expect Bus.events == [
+      :reset,
+      :transfer("mux", setup),
+      :transfer("heater", [1]),
+      :reset,
+      :transfer("mux", setup),
+      :transfer("heater", [1]),
+      :transfer("heater", [2]),
+      :transfer("valve", setup),
+    ]
+  })
+}
+
+test "a handler that won't be canceled ends before the next reset, and resumes nothing" {
+  supervise(supervisor => {
+    heater = supervisor.register("heater", link => tasks.uncanceled(1h, () => {
+      _ = tasks.sleep(1m)
+      configure(link)
+    }))
+
+    _ = tasks.all(
+      () => recover_twice(supervisor),
+      () => {
+        settle()
+        supervisor.transfer(heater, [1])
+      },
+    )
+
+    expect Bus.events == [
+      :reset,
+      :transfer("heater", setup),
+      :reset,
+      :transfer("heater", setup),
+      :transfer("heater", [1]),
+    ]
+  })
+}
+
+test "a recovery cuts off a transfer that hangs, and keeps the ones that are queued" {
+  supervise(supervisor => {
+    rig = register_rig(edit supervisor)
+    Bus.hang()
+    _ = tasks.all(
+      () => {
+        expect supervisor.transfer(rig.valve, [1]) fails :unconfirmed
+      },
+      () => {
+        settle()
+        supervisor.transfer(rig.valve, [2])
+      },
+      () => {
+        _ = tasks.sleep(1m)
+        supervisor.recover()
+      },
+    )
+
+    expect Bus.received("valve") == [setup, [2]]
+  })
+}
+
+test "a caller that's out of time doesn't start a recovery" {
+  supervise(supervisor => {
+    rig = register_rig(edit supervisor)
+    tasks.limit_waits(1s, () => {
+      _ = tasks.sleep(1m)
+      expect supervisor.recover() fails :canceled
+    })
+
+    _ = supervisor.transfer(rig.valve, [1])
+    expect Bus.events == [:transfer("valve", [1])]
+  })
+}
