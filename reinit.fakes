@@ -1,6 +1,8 @@
 // A bus for testing drivers without hardware. A test that says `with reinit` gets a new FakeBus and
 // a new Scheduler, and controls the fake through its port, as in `Bus.unplug("valve")`.
 
+import sim
+
 with Bus = replaceable(FakeBus.new()), Traffic = replaceable(Scheduler.new())
 
 // A reset or a transfer that got through.
@@ -8,6 +10,7 @@ pub type BusEvent = reset | transfer(Text, List<u8>)
 
 // Any name is a device that's plugged in, and that replies with no bytes unless it's given a reply.
 // The fake doesn't know about multiplexers, so unplugging one leaves the devices behind it working.
+// Inside `simulate`, any reset or transfer may also fail by itself.
 pub shared type FakeBus {
   // Everything that got through, oldest first.
   pub readonly events: List<BusEvent> = [],
@@ -54,7 +57,7 @@ pub fn FakeBus.received(self, device: Str) -> List<List<u8>> {
 
 pub FakeBus is Bus {
   fn reset(edit self) -> Bus.reset {
-    if replace(edit @has_reset_fault, false) { return :failed }
+    if replace(edit @has_reset_fault, false) or sim.should_fail("reset") { return :failed }
     @is_line_held = false
     @is_hung = false
     @events.push(:reset)
@@ -63,8 +66,9 @@ pub FakeBus is Bus {
 
   fn transfer(edit self, device: Str, request: [u8]) -> Bus.transfer {
     if @is_hung { return :timed_out }  // From a fake, this means that there's no answer yet.
+    if sim.should_fail("transfer", "line_held") { @is_line_held = true }
     if @is_line_held { return :line_held }
-    if @unplugged.has(device) { return :no_answer }
+    if @unplugged.has(device) or sim.should_fail("transfer", "no_answer") { return :no_answer }
     @events.push(:transfer(device, request))
     :replied(@replies.get((copy device, copy request)) else [])
   }

@@ -14,8 +14,9 @@ import ./roster { Entry, Roster }
 pub type TransferError = failures.TransferError
 pub type PauseReason = failures.PauseReason
 
-// The hardware, which the daemon provides in its own protocol. It gets one call at a time. It sets
-// its own timeouts, and has to return promptly once it's canceled, since a recovery waits for that.
+// The hardware, which the daemon provides in its own protocol. It gets one call at a time, and sets
+// its own timeouts. A canceled call has to return promptly, since a recovery waits for it, and no
+// call may send anything after it has returned.
 pub port Bus {
   // Frees the lines. Every device loses its configuration.
   reset() within forever -> done | failed

@@ -1,6 +1,7 @@
 // A recovery that starts while the bus is busy, or while another recovery is running.
 
 import reinit { Bus, Supervisor, supervise }
+import sim
 import tasks
 import ./rig { configure, register_rig, settle, setup }
 
@@ -100,5 +101,18 @@ test "a caller that's out of time doesn't start a recovery" {
 
     _ = supervisor.transfer(rig.valve, [1])
     expect Bus.events == [:transfer("valve", [1])]
+  })
+}
+
+test "a recovery that a handler's panic stops doesn't block the next one" {
+  sim.allow_panics(1)
+  supervise(supervisor => {
+    _ = supervisor.register("sensor", link => {
+      if link.transfer(setup).is_empty() { panic("a bug in the driver") }
+    })
+
+    expect tasks.isolated(() => supervisor.recover()) fails tasks.StopReport { .. }
+    Bus.set_reply("sensor", setup, [1])
+    expect supervisor.recover().resumed == ["sensor"]
   })
 }

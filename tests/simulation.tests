@@ -1,0 +1,203 @@
+// Generated trees of devices, with several tasks that transfer and recover at the same time. The
+// rules are checked against what reached the bus, with no help from the package's own records.
+
+import reinit { Bus, BusEvent, Device, HandlerFailed, Report, Supervisor, TransferError, supervise }
+import sim
+import tasks
+
+with reinit, Wire = WireProbe {}
+
+// A pick chooses among the devices that there are.
+type Pick = Int where 0 <= it < 6
+type Millis = Int where 0 <= it <= 60
+
+data Part { mux: Pick?, is_broken: Bool }
+type Parts = List<Part> where 1 <= it.size <= 6
+
+data Action { at: Millis, kind: ActionKind, time_limit: Millis? }
+type ActionKind = transfer(Pick) | recover
+type Actions = List<Action> where it.size <= 8
+
+type Ending = sent | not_sent(TransferError) | recovered(Report) | not_recovered
+
+// A handler sends both of these, unless it's broken. A queued transfer sends its action's index.
+const setup_begins: List<u8> = [0xf0]
+const setup_ends: List<u8> = [0xf1]
+
+// Makes each call take time, and fails the test if two overlap. As the port requires, it leaves
+// nothing under way when it returns, so a call that has been passed on isn't canceled.
+type SlowBus {}
+
+SlowBus is Bus {
+  fn reset(self) -> Bus.reset {
+    if occupy_wire() { tasks.uncanceled(1m, () => Bus.reset()) } else { :canceled }
+  }
+
+  fn transfer(self, device: Str, request: [u8]) -> Bus.transfer {
+    if occupy_wire() {
+      tasks.uncanceled(1m, () => Bus.transfer(device, request))
+    } else {
+      :canceled
+    }
+  }
+}
+
+shared port Wire = WireProbe { occupy, release }
+
+type WireProbe { is_busy: Bool = false }
+
+fn WireProbe.occupy(edit self) {
+  if replace(edit @is_busy, true) { panic("two calls overlap on the bus") }
+}
+
+fn WireProbe.release(edit self) { @is_busy = false }
+
+fn occupy_wire() -> Bool {
+  Wire.occupy()
+  end = tasks.sleep(2ms)
+  Wire.release()
+  end is :woke
+}
+
+fn mux_of(parts: [Part], index: Int) -> Int? {
+  if index == 0 { none } else { (try parts[index].mux) % index }
+}
+
+// Whether a device comes back from a recovery in which the bus works.
+fn is_sound(parts: [Part], index: Int) -> Bool {
+  not parts[index].is_broken and (mux_of(parts, index) is not some(mux) or is_sound(parts, mux))
+}
+
+fn register_parts(edit supervisor: Supervisor, parts: [Part]) -> List<Device> {
+  var devices = List<Device>()
+  for index, part in parts {
+    is_broken = part.is_broken
+    device = supervisor.register(
+      "{index}",
+      behind: mux_of(parts, index).map(mux => devices[mux]),
+      link => {
+        _ = link.transfer(setup_begins)
+        _ = tasks.sleep(3ms)
+        if is_broken { fail HandlerFailed { reason: "broken" } }
+        _ = link.transfer(setup_ends)
+      },
+    )
+
+    devices.push(device)
+  }
+
+  devices
+}
+
+fn perform(supervisor: Supervisor, devices: [Device], index: Int, action: Action) -> Ending {
+  _ = tasks.sleep(1ms * action.at)
+  tasks.limit_waits(action.time_limit.map(ms => 1ms * ms) else 1h, () => {
+    :transfer(pick) =
+      action.kind else return :recovered(supervisor.recover() catch _ { return :not_recovered })
+
+    _ = supervisor.transfer(devices[pick % devices.size], [u8(index)]) catch e {
+      return :not_sent(e)
+    }
+
+    :sent
+  })
+}
+
+fn expect_safe_traffic(parts: [Part], events: [BusEvent]) {
+  var started = Set<Int>(), configured = Set.of(indexes(parts.size))
+  for event in events {
+    :transfer(name, request) = event else {
+      started = Set()
+      configured = Set()
+      continue
+    }
+
+    index = name.to_int() else panic("each device is named by its index")
+    expect mux_of(parts, index) is not some(mux) or configured.has(mux)
+    if request == setup_begins {
+      expect not started.has(index) and not configured.has(index)
+      started.add(index)
+    } else if request == setup_ends {
+      expect started.has(index) and not configured.has(index)
+      configured.add(index)
+    } else {
+      expect configured.has(index)
+    }
+  }
+}
+
+fn indexes(size: Int) -> List<Int> { List.filled_by(size, index => index) }
+
+fn expect_honest_endings(parts: [Part], endings: [Ending], events: [BusEvent]) {
+  for index, ending in endings {
+    times_sent = events.count(event => event is :transfer(_, request) and request == [u8(index)])
+    match ending {
+      :sent => expect times_sent == 1
+      :not_sent(:unconfirmed) => expect times_sent <= 1
+      :not_sent(_) | :not_recovered => expect times_sent == 0
+      :recovered(report) => {
+        names = report.resumed + report.paused.map(paused => paused.name)
+        expect names.sorted() == List.filled_by(parts.size, each => "{each}")
+      }
+    }
+  }
+}
+
+fn sound_names(parts: [Part]) -> List<Text> {
+  indexes(parts.size).filter(index => is_sound(parts, index)).map(index => "{index}")
+}
+
+fn perform_all(supervisor: Supervisor, devices: [Device], actions: [Action]) -> List<Ending> {
+  tasks.map_index(actions.size, index => perform(supervisor, devices, index, actions[index]))
+}
+
+test "in any order of tasks, every sound device gets its transfers" (
+  parts: Parts,
+  actions: Actions,
+) {
+  (endings, last_report) = with Bus = SlowBus {} {
+    supervise(supervisor => {
+      devices = register_parts(edit supervisor, parts)
+      simulate(
+        only: [],
+        () => tasks.all(
+          () => perform_all(supervisor, devices, actions),
+          () => {
+            _ = tasks.sleep(10m)
+            supervisor.recover()
+          },
+        ),
+      )
+    })
+  }
+
+  expect_safe_traffic(parts, Bus.events)
+  expect_honest_endings(parts, endings, Bus.events)
+  expect last_report.resumed == sound_names(parts)
+  for index, action in actions {
+    // A handler's transfer only fails if its recovery does, so every report is the same.
+    if endings[index] is :recovered(report) { expect report == last_report }
+
+    // Only a deadline or a broken device keeps a transfer from being sent.
+    if action.kind is :transfer(pick) and endings[index] is :not_sent(:withdrawn) {
+      expect action.time_limit is not none or not is_sound(parts, pick % parts.size)
+    }
+  }
+}
+
+test "whatever the bus loses, a later recovery works" (parts: Parts, actions: Actions) {
+  (endings, last_report) = with Bus = SlowBus {} {
+    supervise(supervisor => {
+      devices = register_parts(edit supervisor, parts)
+
+      // A request that arrives after its call has returned breaks the port's contract, and nothing
+      // could detect it.
+      endings = simulate(except: [:late_request], () => perform_all(supervisor, devices, actions))
+      (endings, supervisor.recover())
+    })
+  }
+
+  expect_safe_traffic(parts, Bus.events)
+  expect_honest_endings(parts, endings, Bus.events)
+  expect last_report.resumed == sound_names(parts)
+}
