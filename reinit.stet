@@ -114,6 +114,16 @@ pub fn Supervisor.transfer(self, device: Device, request: [u8]) -> List<u8> fail
     uses Bus, Traffic, tasks {
   require @has(device), "the device is another Supervisor's"
 
+  // The request is sent at most once, and only after it has queued for this device and been let
+  // through.
+  claim Bus.transfer.calls.size <= 1
+  claim before Bus.transfer(name, bytes) { name == device.name and bytes == request }
+  claim before Bus.transfer {
+    any Traffic.join(ticket, purpose) returned _ {
+      purpose == :transfer(device.position) and Traffic.try_start(ticket) returned true
+    }
+  }
+
   _place = wait_for_bus(:transfer(device.position)) else fail :withdrawn
 
   // A transfer that hangs would otherwise keep the bus from the recovery that's meant to free it.
@@ -135,6 +145,18 @@ pub fn Supervisor.recover(self) -> Report fails RecoveryError uses Bus, Traffic,
 }
 
 fn Supervisor.run_recovery(self, recovery: Int) -> Report fails RecoveryError {
+  // A recovery that finishes has given each device one turn, in the order of registration.
+  claim if succeeds {
+    Traffic.record.calls.map(call => Int(call.args.position)) == range_list(0, @drivers.size)
+  } except [self]
+
+  // A handler runs at most once in a turn, after the reset, and only while this is the latest
+  // recovery.
+  claim before run_handler { run_handler.calls.size <= Traffic.record.calls.size } except [self]
+  claim before run_handler {
+    Bus.reset returned :done and last Traffic.is_superseded(recovery) returned false
+  } except [self]
+
   // An earlier recovery's handler could otherwise write to its device after this reset.
   if not wait_for_earlier_recoveries(recovery) { fail interruption(recovery) else :canceled }
   if not reset_bus() { fail interruption(recovery) else :reset_failed }

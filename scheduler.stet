@@ -55,6 +55,13 @@ internal fn Scheduler.record(edit self, recovery: Int, position: Size, take fail
 }
 
 internal fn Scheduler.report(self) -> Report {
+  // Each device that has had its turn is listed once, and as resumed only if it did resume.
+  spec positions = range_list(0, @roster.outcomes.size)
+  claim result.resumed
+    == positions.filter(at => @roster.is_ready(at)).map(at => @roster.devices[at].name)
+  claim result.paused.map(paused => paused.name)
+    == positions.filter(at => not @roster.is_ready(at)).map(at => @roster.devices[at].name)
+
   var report = Report { resumed: [], paused: [] }
   for position, outcome in @roster.outcomes {
     name = @roster.devices[position].name
