@@ -1,0 +1,80 @@
+// A greenhouse daemon. Its bus jams, and after the reset the east multiplexer doesn't come back.
+
+import reinit { Bus, Device, HandlerFailed, Link, Scheduler, Supervisor, Traffic }
+import tasks
+
+const identify: List<u8> = [0x0f]
+const power_on: List<u8> = [0x20]
+const measure: List<u8> = [0x30]
+const thermometer_id: List<u8> = [0xbc]
+
+// This stands in for the hardware. A real provider looks up the device's address by its name.
+shared type PretendBus { is_jammed: Bool = true }
+
+PretendBus is Bus {
+  fn reset(edit self) -> Bus.reset {
+    @is_jammed = false
+    :done
+  }
+
+  fn transfer(self, device: Str, request: [u8]) -> Bus.transfer {
+    if @is_jammed { return :line_held }
+    if device == "east mux" { return :no_answer }
+    :replied(if request == identify { thermometer_id } else { [21] })
+  }
+}
+
+fn set_up_mux(link: Link) { _ = link.transfer(power_on) }
+
+fn set_up_thermometer(link: Link) {
+  if link.transfer(identify) != thermometer_id {
+    fail HandlerFailed { reason: "it's the wrong chip" }
+  }
+
+  _ = link.transfer(power_on)
+  _ = tasks.sleep(50ms)  // It has to warm up.
+}
+
+fn recover(supervisor: Supervisor) {
+  report = supervisor.recover() catch e {
+    // If another recovery has taken over, that one reports.
+    if e is not :superseded { Console.print("no recovery: {e}") }
+    return
+  }
+
+  for name in report.resumed { Console.print("{name} is back") }
+  for device in report.paused { Console.print("{device.name} stays paused: {device.reason}") }
+}
+
+fn poll(supervisor: Supervisor, thermometer: Device) {
+  // A paused device's transfers wait for as long as it takes, unless they have a deadline.
+  reply = tasks.limit_waits(500ms, () => supervisor.transfer(thermometer, measure)) catch e {
+    Console.print("{thermometer.name}: {e}")
+    if e is :line_held { recover(supervisor) }
+    return
+  }
+
+  Console.print(match reply {
+    [degrees] => "{thermometer.name}: {degrees} °C"
+    else => "{thermometer.name}: the reply is the wrong size"
+  })
+}
+
+fn main() {
+  with Bus = PretendBus {}, Traffic = Scheduler.new() {
+    reinit.supervise(supervisor => {
+      var thermometers = List<Device>()
+      for side in ["east", "west"] {
+        mux = supervisor.register("{side} mux", set_up_mux)
+        thermometers.push(
+          supervisor.register("{side} thermometer", behind: mux, set_up_thermometer)
+        )
+      }
+
+      // The first poll finds the bus jammed, and the others are queued while it's recovered.
+      _ = tasks.map(thermometers, thermometer => {
+        for _ in 0..2 { poll(supervisor, thermometer) }
+      })
+    })
+  }
+}
