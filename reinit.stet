@@ -150,20 +150,29 @@ fn Supervisor.run_recovery(self, recovery: Int) -> Report fails RecoveryError {
     Traffic.record.calls.map(call => Int(call.args.position)) == range_list(0, @drivers.size)
   } except [self]
 
-  // A handler runs at most once in a turn, after the reset, and only while this is the latest
-  // recovery.
-  claim before run_handler { run_handler.calls.size <= Traffic.record.calls.size } except [self]
-  claim before run_handler {
+  // A handler runs at most once, in its device's turn.
+  claim before Supervisor.run_handler(position: due) {
+    due == Traffic.record.calls.size and Supervisor.run_handler(position: due) never called
+  } except [self]
+
+  // It runs after the reset, and only while this is the latest recovery.
+  claim before Supervisor.run_handler {
     Bus.reset returned :done and last Traffic.is_superseded(recovery) returned false
+  } except [self]
+
+  // A device is recorded as set up only if its own handler succeeded.
+  claim before Traffic.record(number, due, failure) {
+    number == recovery
+      and (failure is not none or Supervisor.run_handler(position: due) returned none)
   } except [self]
 
   // An earlier recovery's handler could otherwise write to its device after this reset.
   if not wait_for_earlier_recoveries(recovery) { fail interruption(recovery) else :canceled }
   if not reset_bus() { fail interruption(recovery) else :reset_failed }
 
-  for position, driver in @drivers {
+  for position in 0..@drivers.size {
     if interruption(recovery) is some(error) { fail error }
-    failure = Traffic.obstacle(position) else run_handler(driver)
+    failure = Traffic.obstacle(position) else @run_handler(position)
 
     // A cancel cuts a handler's waits short, so it may have returned before its device was ready.
     if interruption(recovery) is some(error) { fail error }
@@ -186,7 +195,8 @@ fn reset_bus() -> Bool {
 }
 
 // Returns none if the handler succeeds.
-fn run_handler(driver: Driver) -> PauseReason? {
+fn Supervisor.run_handler(self, position: Size) -> PauseReason? {
+  driver = @drivers[position]
   driver.handler(Link { device: driver.device }) catch e {
     return match e {
       TransferError(error) => :transfer_failed(error)
