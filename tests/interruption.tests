@@ -116,3 +116,29 @@ test "a recovery that a handler's panic stops doesn't block the next one" {
     expect supervisor.recover().resumed == ["sensor"]
   })
 }
+
+// A bus whose reset takes a minute, and can't be canceled.
+type SlowReset {}
+
+SlowReset is Bus {
+  fn reset(self) -> Bus.reset {
+    tasks.uncanceled(1h, () => {
+      _ = tasks.sleep(1m)
+      Bus.reset()
+    })
+  }
+
+  forward transfer
+}
+
+test "a recovery that's superseded during its reset runs no handler, and gives no report" {
+  names = each(List<Text>(), ["valve"])
+  with Bus = SlowReset {} {
+    supervise(supervisor => {
+      for name in names { _ = supervisor.register(name, link => configure(link)) }
+      expect recover_twice(supervisor) == names
+    })
+  }
+
+  expect Bus.events[..2] == [:reset, :reset] and Bus.events.size == 2 + names.size
+}
