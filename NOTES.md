@@ -19,3 +19,18 @@
 5. Once a second recovery starts, the first starts no more handlers and resumes no device.
 6. My transfers are sent one at a time, in order for each device, and none is dropped or sent twice.
 7. The report says which devices really came back, and which didn't.
+
+## Other rules
+- Until the first recovery, every device is ready, and no handler has run. To have the handlers do
+  the first setup too, call `recover` at the start.
+- A device that's registered after a recovery has started is paused until the next one.
+- A name can be registered only once, and a device can't be removed.
+- The package never starts a recovery by itself, even if a transfer gets `:line_held`. If a handler
+  leaves the line held, the later handlers fail too, and the report gives that as their reason.
+- A device resumes as soon as its own handler succeeds, while later handlers are still to run.
+- A recovery cancels the transfer that has the bus. That one is never sent again, since it may have
+  moved an actuator. The transfers that were still queued are kept.
+- A recovery cancels an earlier one's handler, and waits for it to end before it resets the bus.
+- If the reset fails, or the recovery's caller is canceled, the devices that hadn't resumed stay
+  paused until the next recovery. A caller that's already canceled changes nothing.
+- A panic in a handler isn't treated as a failure. It ends the unit of work that called `recover`.
