@@ -196,8 +196,20 @@ fn reset_bus() -> Bool {
 
 // Returns none if the handler succeeds.
 fn Supervisor.run_handler(self, position: Size) -> PauseReason? {
-  driver = @drivers[position]
-  driver.handler(Link { device: driver.device }) catch e {
+  // This device's handler is called, once, and no other.
+  claim Supervisor.call_handler.calls.size == 1 except [self]
+  claim before Supervisor.call_handler(position: called) { called == position } except [self]
+
+  // No failure counts as a success, and the reason is the one that the handler gave.
+  claim (result is none) == (Supervisor.call_handler returned _) except [self]
+  claim every Supervisor.call_handler failed failure {
+    match failure {
+      TransferError(error) => result == :transfer_failed(error)
+      HandlerFailed(failed) => result == :handler_failed(failed.reason)
+    }
+  } except [self]
+
+  @call_handler(position) catch e {
     return match e {
       TransferError(error) => :transfer_failed(error)
       HandlerFailed(failed) => :handler_failed(failed.reason)
@@ -205,6 +217,12 @@ fn Supervisor.run_handler(self, position: Size) -> PauseReason? {
   }
 
   none
+}
+
+// A claim can't name the calls of a stored function, so they all go through here.
+fn Supervisor.call_handler(self, position: Size) fails TransferError | HandlerFailed {
+  driver = @drivers[position]
+  driver.handler(Link { device: driver.device })
 }
 
 // Sends a request to the device that's being set up, and returns its reply.

@@ -1,6 +1,6 @@
 // One recovery at a time, with no other traffic.
 
-import reinit { Bus, DuplicateName, HandlerFailed, Paused, Report, supervise }
+import reinit { Bus, DuplicateName, HandlerFailed, Paused, Report, TransferError, supervise }
 import tasks
 import ./rig { configure, register_rig, setup }
 
@@ -61,6 +61,53 @@ test "a handler can read its device's reply, and give up with a reason of its ow
       resumed: ["right"],
       paused: [Paused { name: "left", reason: :handler_failed("left is the wrong chip") }],
     }
+  })
+}
+
+test "however a handler's transfer fails, its device stays paused, and the report says why" {
+  error = each(TransferError.all)
+  supervise(supervisor => {
+    mux = supervisor.register("mux", link => {
+      match error {
+        :no_answer => Bus.transfer.answer_next(:no_answer)
+        :line_held => Bus.transfer.answer_next(:line_held)
+        :unconfirmed => Bus.transfer.answer_next(:timed_out)
+        :withdrawn => return tasks.limit_waits(0s, () => configure(link))
+      }
+
+      configure(link)
+    })
+
+    sensor = supervisor.register("sensor", behind: mux, link => configure(link))
+    valve = supervisor.register("valve", link => configure(link))
+    expect supervisor.recover() == Report {
+      resumed: ["valve"],
+      paused: [
+        Paused { name: "mux", reason: :transfer_failed(error) },
+        Paused { name: "sensor", reason: :behind("mux") },
+      ],
+    }
+
+    for device in [mux, sensor] {
+      expect tasks.limit_waits(1h, () => supervisor.transfer(device, [1])) fails :withdrawn
+    }
+
+    _ = supervisor.transfer(valve, [2])
+    expect Bus.events == [:reset, :transfer("valve", setup), :transfer("valve", [2])]
+  })
+}
+
+test "if a handler leaves the line held, the later handlers fail too" {
+  supervise(supervisor => {
+    _ = supervisor.register("valve", link => configure(link))
+    _ = supervisor.register("jammer", _ => Bus.hold_line())
+    _ = supervisor.register("sensor", link => configure(link))
+    expect supervisor.recover() == Report {
+      resumed: ["valve", "jammer"],
+      paused: [Paused { name: "sensor", reason: :transfer_failed(:line_held) }],
+    }
+
+    expect Bus.events == [:reset, :transfer("valve", setup)]
   })
 }
 
