@@ -26,6 +26,9 @@ pub port Bus {
   transfer(device: Str, request: [u8]) within forever -> replied(List<u8>) | no_answer | line_held
 }
 
+// Each of these has claims that it waits its turn.
+claim never uses Bus except [Supervisor.transfer, Link.transfer, reset_bus]
+
 // What the tasks that use one bus share. Provide it with a new Scheduler, around `supervise`.
 pub shared port Traffic = Scheduler
 
@@ -114,15 +117,12 @@ pub fn Supervisor.transfer(self, device: Device, request: [u8]) -> List<u8> fail
     uses Bus, Traffic, tasks {
   require @has(device), "the device is another Supervisor's"
 
-  // The request is sent at most once, and only after it has queued for this device and been let
-  // through.
+  // The request is sent at most once, and only while it has the bus, for which it queued as a
+  // transfer to this device.
   claim Bus.transfer.calls.size <= 1
   claim before Bus.transfer(name, bytes) { name == device.name and bytes == request }
-  claim before Bus.transfer {
-    any Traffic.join(ticket, purpose) returned _ {
-      purpose == :transfer(device.position) and Traffic.try_start(ticket) returned true
-    }
-  }
+  claim before Bus.transfer { has_bus(:transfer(device.position)) }
+  claim has_left_line()
 
   _place = wait_for_bus(:transfer(device.position)) else fail :withdrawn
 
@@ -190,6 +190,13 @@ fn interruption(recovery: Int) -> RecoveryError? {
 }
 
 fn reset_bus() -> Bool {
+  // No transfer can be under way during the reset.
+  claim before Bus.reset { has_bus(:recovery) }
+  claim has_left_line()
+
+  claim Bus.reset.calls.size <= 1
+  claim result == (Bus.reset returned :done)
+
   _place = wait_for_bus(:recovery) else return false
   Bus.reset() is :done
 }
@@ -227,6 +234,12 @@ fn Supervisor.call_handler(self, position: Size) fails TransferError | HandlerFa
 
 // Sends a request to the device that's being set up, and returns its reply.
 pub fn Link.transfer(self, request: [u8]) -> List<u8> fails TransferError uses Bus, Traffic, tasks {
+  // The request is sent at most once, to the handler's own device, and only while it has the bus.
+  claim Bus.transfer.calls.size <= 1
+  claim before Bus.transfer(name, bytes) { name == @device.name and bytes == request }
+  claim before Bus.transfer { has_bus(:recovery) }
+  claim has_left_line()
+
   _place = wait_for_bus(:recovery) else fail :withdrawn
   send(@device, request)
 }

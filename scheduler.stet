@@ -102,8 +102,22 @@ fn wait_for_bus(purpose: Purpose) -> Place? {
   ticket = Notify.new()
   place = Place { ticket }
   Traffic.join(ticket, purpose)
-  has_bus = ticket.wait_until(() => Traffic.try_start(ticket))
-  if has_bus and not tasks.is_canceled() { place } else { none }
+  is_turn = ticket.wait_until(() => Traffic.try_start(ticket))
+  if is_turn and not tasks.is_canceled() { place } else { none }
+}
+
+// The caller queued for this purpose, was given the bus, and hasn't given it up.
+spec fn has_bus(wanted: Purpose) -> Bool {
+  any Traffic.join(ticket, purpose) returned _ {
+    purpose == wanted
+      and Traffic.try_start(ticket) returned true
+      and Traffic.leave(ticket) never called
+  }
+}
+
+// The caller has given up the bus, or its place in the queue, so nobody is stuck behind it.
+spec fn has_left_line() -> Bool {
+  after Traffic.join(ticket, _) returned _ { Traffic.leave(ticket) called }
 }
 
 // Counts a recovery as unfinished until it's dropped, however its task ends.
