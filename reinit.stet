@@ -124,6 +124,12 @@ pub fn Supervisor.transfer(self, device: Device, request: [u8]) -> List<u8> fail
   claim before Bus.transfer { has_bus(:transfer(device.position)) }
   claim has_left_line()
 
+  // The caller is told what happened. In particular, it's safe to repeat a withdrawn request.
+  claim if succeeds { Bus.transfer returned :replied(result) }
+  claim every error: TransferError {
+    if fails error { has_happened(error) }
+  }
+
   _place = wait_for_bus(:transfer(device.position)) else fail :withdrawn
 
   // A transfer that hangs would otherwise keep the bus from the recovery that's meant to free it.
@@ -240,8 +246,24 @@ pub fn Link.transfer(self, request: [u8]) -> List<u8> fails TransferError uses B
   claim before Bus.transfer { has_bus(:recovery) }
   claim has_left_line()
 
+  // The handler is told what happened, so it can't take a lost request for a successful one.
+  claim if succeeds { Bus.transfer returned :replied(result) }
+  claim every error: TransferError {
+    if fails error { has_happened(error) }
+  }
+
   _place = wait_for_bus(:recovery) else fail :withdrawn
   send(@device, request)
+}
+
+// What each failure tells the caller of a transfer.
+spec fn has_happened(error: TransferError) -> Bool {
+  match error {
+    :no_answer => Bus.transfer returned :no_answer
+    :line_held => Bus.transfer returned :line_held
+    :withdrawn => Bus.transfer never called
+    :unconfirmed => Bus.transfer returned :timed_out | :canceled | :malformed
+  }
 }
 
 fn send(device: Device, request: [u8]) -> List<u8> fails TransferError {
