@@ -13,6 +13,13 @@ pub port type Scheduler {
   // This is woken whenever a recovery begins or ends.
   recovery_changed: Notify,
 }
+  // Whichever change puts a ticket first wakes its task, or the bus would sit idle. A task that
+  // joins the queue is already awake.
+  claim every method except [join] {
+    if @line.next(@roster) is some(ticket) and (old @line).next(old @roster) != ticket {
+      wake(ticket) called
+    }
+  }
 
 pub fn Scheduler.new() -> Scheduler uses tasks {
   Scheduler { roster: Roster.new(), line: Line.new(), recovery_changed: Notify.new() }
@@ -24,16 +31,23 @@ internal fn Scheduler.attach(edit self) -> Bool { not replace(edit @is_attached,
 internal fn Scheduler.add(edit self, name: Str, mux: Size?) { @roster.add(Entry { name, mux }) }
 
 internal fn Scheduler.begin_recovery(edit self) -> Int uses tasks {
+  // Every device is paused, and the tasks that this makes obsolete are told.
+  claim result == @roster.recoveries and result == old @roster.recoveries + 1
+  claim every position: Size { not @roster.is_ready(position) }
+  claim wake(@recovery_changed) called
+
   recovery = @roster.begin_recovery()
   @unfinished.add(recovery)
-  @recovery_changed.wake_all()
+  wake(@recovery_changed)
   @wake_next()
   recovery
 }
 
 internal fn Scheduler.end_recovery(edit self, recovery: Int) uses tasks {
+  claim wake(@recovery_changed) called
+
   @unfinished.swap_remove(recovery)
-  @recovery_changed.wake_all()
+  wake(@recovery_changed)
 }
 
 internal fn Scheduler.recovery_changes(self) -> Notify { @recovery_changed }
@@ -90,8 +104,11 @@ internal fn Scheduler.leave(edit self, ticket: Notify) uses tasks {
 // Call this after any change that could put another ticket first. It wakes just that one, so a long
 // queue doesn't wake all of its tasks for each transfer.
 fn Scheduler.wake_next(self) {
-  if @line.next(@roster) is some(ticket) { ticket.wake_all() }
+  if @line.next(@roster) is some(ticket) { wake(ticket) }
 }
+
+// A claim can't name the calls of `wake_all`, so they all go through here.
+fn wake(waiters: Notify) { waiters.wake_all() }
 
 // A place in the queue, and then the use of the bus. It's given up however its task ends.
 unique type Place { ticket: Notify } cleanup Traffic.leave(ticket)

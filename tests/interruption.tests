@@ -142,3 +142,53 @@ test "a recovery that's superseded during its reset runs no handler, and gives n
 
   expect Bus.events[..2] == [:reset, :reset] and Bus.events.size == 2 + names.size
 }
+
+// A bus whose transfers take a minute, and can't be canceled.
+type SlowTransfers {}
+
+SlowTransfers is Bus {
+  fn transfer(self, device: Str, request: [u8]) -> Bus.transfer {
+    tasks.uncanceled(1h, () => {
+      _ = tasks.sleep(1m)
+      Bus.transfer(device, request)
+    })
+  }
+
+  forward reset
+}
+
+test "a recovery that pauses the first transfer in the queue lets the one behind it go" {
+  with Bus = SlowTransfers {} {
+    supervise(supervisor => {
+      valve = supervisor.register("valve", _ => {})
+      _ = supervisor.register("heater", link => tasks.uncanceled(1h, () => {
+        _ = tasks.sleep(3s)
+        configure(link)
+      }))
+
+      _ = tasks.all(
+        () => { expect supervisor.recover() fails :superseded },
+        () => {
+          // When this transfer ends, the queue has the valve's next one, and then the heater's
+          // setup. The valve's is woken, but the recovery pauses it before it can run.
+          _ = tasks.sleep(1s)
+          _ = supervisor.transfer(valve, [1])
+          supervisor.recover()
+        },
+        () => {
+          _ = tasks.sleep(2s)
+          supervisor.transfer(valve, [2])
+        },
+      )
+    })
+  }
+
+  expect Bus.events == [
+    :reset,
+    :transfer("valve", [1]),
+    :transfer("heater", setup),
+    :reset,
+    :transfer("valve", [2]),
+    :transfer("heater", setup),
+  ]
+}
