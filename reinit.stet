@@ -49,6 +49,11 @@ pub unique type Link { pub readonly device: Device }
 
 // Keeps the drivers' handlers, and runs them after each reset.
 pub unique type Supervisor { drivers: List<Driver> }
+  // Each device knows its own position, and no other has its name.
+  claim every position, driver in @drivers {
+    driver.device.position == position
+      and every earlier in @drivers[..position] { earlier.device.name != driver.device.name }
+  }
 
 type Driver { device: Device, handler: Handler }
 
@@ -98,6 +103,28 @@ pub fn Supervisor.register(
   take handler: Handler,
 ) -> Device fails DuplicateName uses Traffic {
   require behind is not some(mux) or @has(mux), "the multiplexer is another Supervisor's"
+
+  // Only a name that's taken is refused, and that changes nothing.
+  claim fails == (old @drivers).any(driver => driver.device.name == name)
+  claim if fails {
+    identical(@drivers, old @drivers) and Traffic.add never called
+  }
+
+  // The handler is kept with the new device, and the other devices keep theirs.
+  claim if succeeds {
+    result.name == name
+      and identical(@drivers, old @drivers + [Driver { device: result, handler: old handler }])
+  }
+
+  // The roster gets the device once, behind the multiplexer that was given, and not some other
+  // device that has its position.
+  claim if succeeds { Traffic.add.calls.size == 1 }
+  claim before Traffic.add(added, parent) {
+    added == name and match parent {
+      some(at) => at < (old @drivers).size and behind == (old @drivers)[at].device
+      none => behind is none
+    }
+  }
 
   if @drivers.any(driver => driver.device.name == name) { fail DuplicateName { name } }
   device = Device { name, position: @drivers.size }

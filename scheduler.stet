@@ -28,7 +28,11 @@ pub fn Scheduler.new() -> Scheduler uses tasks {
 // Returns false if a Supervisor has already used this Scheduler.
 internal fn Scheduler.attach(edit self) -> Bool { not replace(edit @is_attached, true) }
 
-internal fn Scheduler.add(edit self, name: Str, mux: Size?) { @roster.add(Entry { name, mux }) }
+internal fn Scheduler.add(edit self, name: Str, mux: Size?) {
+  claim @roster.devices == old @roster.devices + [Entry { name, mux }]
+
+  @roster.add(Entry { name, mux })
+}
 
 internal fn Scheduler.begin_recovery(edit self) -> Int uses tasks {
   // Every device is paused, and the tasks that this makes obsolete are told.

@@ -25,3 +25,15 @@ test "another bus's device is refused" {
     expect Bus.events.is_empty()
   })
 }
+
+test "another bus's multiplexer is refused" {
+  sim.allow_panics(1)
+  stranger = with Traffic = Scheduler.new() {
+    supervise(supervisor => supervisor.register("stranger", _ => {}))
+  }
+
+  expect tasks.isolated(() => supervise(supervisor => {
+    _ = register_rig(edit supervisor)
+    _ = supervisor.register("heater", behind: stranger, _ => {})
+  })) fails tasks.StopReport { .. }
+}
