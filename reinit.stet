@@ -29,6 +29,10 @@ pub port Bus {
 // Each of these has claims that it waits its turn.
 claim never uses Bus except [Supervisor.transfer, Link.transfer, reset_bus]
 
+// Only a recovery runs a handler, or resumes a device.
+claim never uses Supervisor.call_handler except [Supervisor.run_recovery]
+claim never uses Traffic.record except [Supervisor.run_recovery]
+
 // What the tasks that use one bus share. Provide it with a new Scheduler, around `supervise`.
 pub shared port Traffic = Scheduler
 
@@ -188,6 +192,18 @@ fn Supervisor.run_recovery(self, recovery: Int) -> Report fails RecoveryError {
     due == Traffic.record.calls.size and Supervisor.run_handler(position: due) never called
   } except [self]
 
+  // It's skipped just when its multiplexer is paused in its turn, so every other runs exactly once.
+  claim before Traffic.obstacle(due) { due == Traffic.record.calls.size } except [self]
+  claim before Supervisor.run_handler(position: due) {
+    last Traffic.obstacle(due) returned none
+  } except [self]
+
+  claim if succeeds {
+    every due in 0..@drivers.size {
+      Supervisor.run_handler(position: due) called or Traffic.obstacle(due) returned some(_)
+    }
+  } except [self]
+
   // It runs after the reset, and only while this is the latest recovery.
   claim before Supervisor.run_handler {
     Bus.reset returned :done and last Traffic.is_superseded(recovery) returned false
@@ -197,6 +213,14 @@ fn Supervisor.run_recovery(self, recovery: Int) -> Report fails RecoveryError {
   claim before Traffic.record(number, due, failure) {
     number == recovery
       and (failure is not none or Supervisor.run_handler(position: due) returned none)
+  } except [self]
+
+  // It's recorded as paused only for the reason that its multiplexer or its own handler gave.
+  claim before Traffic.record(_, due, failure) {
+    if failure is some(reason) {
+      Traffic.obstacle(due) returned some(reason)
+        or Supervisor.run_handler(position: due) returned some(reason)
+    }
   } except [self]
 
   // An earlier recovery's handler could otherwise write to its device after this reset.

@@ -71,6 +71,22 @@ pub fn Roster.obstacle(self, position: Size) -> PauseReason? {
   if @is_ready(mux) { none } else { :behind(@devices[mux].name) }
 }
 
+// The device's multiplexer, if it has one and that's paused.
+pub spec fn Roster.paused_mux(self, position: Size) -> Entry? {
+  if @devices.get(position)?.mux is some(mux) and not @is_ready(mux) { @devices[mux] } else { none }
+}
+
+// How a device's turn has to end. A paused multiplexer comes before any failure of its own.
+pub spec fn Roster.outcome_of(self, position: Size, failure: PauseReason?) -> Outcome {
+  if @paused_mux(position) is some(mux) {
+    :paused(:behind(mux.name))
+  } else if failure is some(reason) {
+    :paused(reason)
+  } else {
+    :resumed
+  }
+}
+
 // Ends a device's turn in a recovery. `failure` is none if its handler succeeded.
 pub fn Roster.record(edit self, recovery: Int, position: Size, take failure: PauseReason?) {
   require recovery != @recoveries

@@ -64,10 +64,21 @@ internal fn Scheduler.is_alone(self, recovery: Int) -> Bool {
 
 internal fn Scheduler.is_ready(self, position: Size) -> Bool { @roster.is_ready(position) }
 
-internal fn Scheduler.obstacle(self, position: Size) -> PauseReason? { @roster.obstacle(position) }
+internal fn Scheduler.obstacle(self, position: Size) -> PauseReason? {
+  claim result == @roster.paused_mux(position).map(mux => PauseReason.behind(mux.name))
+
+  @roster.obstacle(position)
+}
 
 internal fn Scheduler.record(edit self, recovery: Int, position: Size, take failure: PauseReason?)
     uses tasks {
+  // The device resumes unless its handler failed or its multiplexer is paused.
+  claim if recovery == @roster.recoveries {
+    @roster.outcomes == old @roster.outcomes + [(old @roster).outcome_of(position, old failure)]
+  } else {
+    identical(@roster, old @roster)
+  }
+
   @roster.record(recovery, position, failure)
   @wake_next()
 }
