@@ -173,6 +173,19 @@ pub fn Supervisor.transfer(self, device: Device, request: [u8]) -> List<u8> fail
 // It may be called at any time. Whatever has the bus is canceled, and so is an earlier recovery,
 // which fails with `:superseded`.
 pub fn Supervisor.recover(self) -> Report fails RecoveryError uses Bus, Traffic, tasks {
+  // It starts one recovery, which pauses the devices before the reset, and always counts as ended.
+  claim Traffic.begin_recovery.calls.size <= 1 except [self]
+  claim Supervisor.run_recovery.calls.size <= 1 except [self]
+  claim before Supervisor.run_recovery(recovery: started) {
+    Traffic.begin_recovery returned started and Traffic.end_recovery never called
+  } except [self]
+
+  claim after Traffic.begin_recovery returned started {
+    Traffic.end_recovery(started) called
+  } except [self]
+
+  claim if succeeds { Supervisor.run_recovery returned result } except [self]
+
   // A caller that can't finish a recovery mustn't pause the devices or supersede one that can.
   if tasks.is_canceled() { fail :canceled }
 
@@ -221,6 +234,25 @@ fn Supervisor.run_recovery(self, recovery: Int) -> Report fails RecoveryError {
       Traffic.obstacle(due) returned some(reason)
         or Supervisor.run_handler(position: due) returned some(reason)
     }
+  } except [self]
+
+  // The bus is reset once, after every earlier recovery has ended, so nothing wipes a device again.
+  claim before Bus.reset {
+    Bus.reset never called and Traffic.is_alone(recovery) returned true
+  } except [self]
+
+  // The report is taken after the last turn, and is this recovery's.
+  claim if succeeds { Traffic.report returned result } except [self]
+  claim before Traffic.report {
+    Traffic.record.calls.size == @drivers.size
+      and last Traffic.is_superseded(recovery) returned false
+  } except [self]
+
+  // It gives up only for the reason that it names, and never because a handler failed.
+  claim if fails :reset_failed { reset_bus returned false } except [self]
+  claim if fails :superseded { Traffic.is_superseded(recovery) returned true } except [self]
+  claim if fails :canceled {
+    interruption returned some(:canceled) or wait_for_earlier_recoveries returned false
   } except [self]
 
   // An earlier recovery's handler could otherwise write to its device after this reset.

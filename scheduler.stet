@@ -39,6 +39,9 @@ internal fn Scheduler.begin_recovery(edit self) -> Int uses tasks {
   claim result == @roster.recoveries and result == old @roster.recoveries + 1
   claim every position: Size { not @roster.is_ready(position) }
   claim wake(@recovery_changed) called
+  claim every each: Int {
+    @unfinished.has(each) == (each == result or (old @unfinished).has(each))
+  }
 
   recovery = @roster.begin_recovery()
   @unfinished.add(recovery)
@@ -49,6 +52,9 @@ internal fn Scheduler.begin_recovery(edit self) -> Int uses tasks {
 
 internal fn Scheduler.end_recovery(edit self, recovery: Int) uses tasks {
   claim wake(@recovery_changed) called
+  claim every each: Int {
+    @unfinished.has(each) == (each != recovery and (old @unfinished).has(each))
+  }
 
   @unfinished.swap_remove(recovery)
   wake(@recovery_changed)
@@ -56,9 +62,16 @@ internal fn Scheduler.end_recovery(edit self, recovery: Int) uses tasks {
 
 internal fn Scheduler.recovery_changes(self) -> Notify { @recovery_changed }
 
-internal fn Scheduler.is_superseded(self, recovery: Int) -> Bool { recovery != @roster.recoveries }
+internal fn Scheduler.is_superseded(self, recovery: Int) -> Bool {
+  claim if recovery < @roster.recoveries { result }
+  claim if recovery == @roster.recoveries { not result }
+
+  recovery != @roster.recoveries
+}
 
 internal fn Scheduler.is_alone(self, recovery: Int) -> Bool {
+  claim result == every other: Int { other == recovery or not @unfinished.has(other) }
+
   @unfinished.all(each => each == recovery)
 }
 

@@ -69,6 +69,27 @@ test "a handler that won't be canceled ends before the next reset, and resumes n
   })
 }
 
+test "a recovery that runs out of time behind an earlier one never resets the bus" {
+  supervise(supervisor => {
+    heater = supervisor.register("heater", link => tasks.uncanceled(1h, () => {
+      _ = tasks.sleep(1m)
+      configure(link)
+    }))
+
+    _ = tasks.all(
+      () => { expect supervisor.recover() fails :superseded },
+      () => {
+        settle()
+        expect tasks.limit_waits(1s, () => supervisor.recover()) fails :canceled
+      },
+    )
+
+    expect tasks.limit_waits(1h, () => supervisor.transfer(heater, [1])) fails :withdrawn
+    expect Bus.events == [:reset, :transfer("heater", setup)]
+    expect supervisor.recover().resumed == ["heater"]
+  })
+}
+
 test "a recovery cuts off a transfer that hangs, and keeps the ones that are queued" {
   supervise(supervisor => {
     rig = register_rig(edit supervisor)
