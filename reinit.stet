@@ -9,7 +9,7 @@ import runs
 import tasks { Notify }
 import ./failures
 import ./line { Line, Purpose, Request }
-import ./roster { Entry, Roster }
+import ./roster { Entry, Outcome, Roster }
 
 pub type TransferError = failures.TransferError
 pub type PauseReason = failures.PauseReason

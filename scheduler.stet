@@ -13,6 +13,14 @@ pub port type Scheduler {
   // This is woken whenever a recovery begins or ends.
   recovery_changed: Notify,
 }
+  // Only a recovery pauses or resumes a device, and it loses no device and no queued request.
+  claim every method except [begin_recovery, record] {
+    @roster.recoveries == old @roster.recoveries and @roster.outcomes == old @roster.outcomes
+  }
+
+  claim every method except [add] { @roster.devices == old @roster.devices }
+  claim every method except [join, try_start, leave] { identical(@line, old @line) }
+
   // Whichever change puts a ticket first wakes its task, or the bus would sit idle. A task that
   // joins the queue is already awake.
   claim every method except [join] {
@@ -104,6 +112,10 @@ internal fn Scheduler.report(self) -> Report {
   claim result.paused.map(paused => paused.name)
     == positions.filter(at => not @roster.is_ready(at)).map(at => @roster.devices[at].name)
 
+  // A paused device is given the reason that was recorded for it.
+  claim result.paused.map(paused => Outcome.paused(paused.reason))
+    == @roster.outcomes.filter(outcome => outcome is not :resumed)
+
   var report = Report { resumed: [], paused: [] }
   for position, outcome in @roster.outcomes {
     name = @roster.devices[position].name
@@ -121,6 +133,14 @@ internal fn Scheduler.join(edit self, ticket: Notify, purpose: Purpose) {
 }
 
 internal fn Scheduler.try_start(edit self, ticket: Notify) -> Bool {
+  // Nothing gets a bus that's in use, and no queued transfer gets it while its device is paused.
+  claim if result {
+    old @line.holder is none and @line.holder == ticket and any request in old @line.queue {
+      request.ticket == ticket
+        and (request.purpose is not :transfer(position) or @roster.is_ready(position))
+    }
+  }
+
   @line.try_start(ticket, @roster)
 }
 
