@@ -44,7 +44,7 @@ pub type Handler = later fn(Link) fails TransferError | HandlerFailed
 pub data HandlerFailed { reason: Text }
 
 // A registered device. Use it only with the Supervisor that it came from.
-pub type Device { pub readonly name: Text, position: Size }
+pub type Device { pub readonly name: Text, owner: SupervisorId, position: Size }
 
 pub Device is Equal
 
@@ -52,7 +52,7 @@ pub Device is Equal
 pub unique type Link { pub readonly device: Device }
 
 // Keeps the drivers' handlers, and runs them after each reset.
-pub unique type Supervisor { drivers: List<Driver> }
+pub unique type Supervisor { id: SupervisorId, drivers: List<Driver> }
   // Each device knows its own position, and no other has its name.
   claim every position, driver in @drivers {
     driver.device.position == position
@@ -90,10 +90,10 @@ pub RecoveryError is Shown {
 // Calls `work` with a Supervisor that has no devices yet. Its handlers are kept until `work` ends.
 pub fn supervise<R: Owned, E>(work: scope fn(edit Supervisor) -> R fails E) -> R fails E
     uses Traffic {
-  if not Traffic.attach() { panic("each call of supervise needs its own Scheduler") }
+  id = Traffic.attach() else panic("each call of supervise needs its own Scheduler")
 
   runs.keeping(() => {
-    var supervisor = Supervisor { drivers: [] }
+    var supervisor = Supervisor { id, drivers: [] }
     work(edit supervisor)
   })
 }
@@ -130,8 +130,9 @@ pub fn Supervisor.register(
     }
   }
 
+  check_scheduler(@id)
   if @drivers.any(driver => driver.device.name == name) { fail DuplicateName { name } }
-  device = Device { name, position: @drivers.size }
+  device = Device { name, owner: @id, position: @drivers.size }
   Traffic.add(name, behind?.position)
   @drivers.push(Driver { device, handler })
   device
@@ -161,6 +162,7 @@ pub fn Supervisor.transfer(self, device: Device, request: [u8]) -> List<u8> fail
     if fails error { has_happened(error) }
   }
 
+  check_scheduler(@id)
   _place = wait_for_bus(:transfer(device.position)) else fail :withdrawn
 
   // A transfer that hangs would otherwise keep the bus from the recovery that's meant to free it.
@@ -185,6 +187,8 @@ pub fn Supervisor.recover(self) -> Report fails RecoveryError uses Bus, Traffic,
   } except [self]
 
   claim if succeeds { Supervisor.run_recovery returned result } except [self]
+
+  check_scheduler(@id)
 
   // A caller that can't finish a recovery mustn't pause the devices or supersede one that can.
   if tasks.is_canceled() { fail :canceled }
@@ -335,6 +339,7 @@ pub fn Link.transfer(self, request: [u8]) -> List<u8> fails TransferError uses B
     if fails error { has_happened(error) }
   }
 
+  check_scheduler(@device.owner)
   _place = wait_for_bus(:recovery) else fail :withdrawn
   send(@device, request)
 }

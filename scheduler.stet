@@ -5,7 +5,9 @@ part of reinit
 pub port type Scheduler {
   roster: Roster,
   line: Line,
-  is_attached: Bool = false,
+
+  // The Supervisor that uses this Scheduler, once there is one.
+  owner: SupervisorId? = none,
 
   // The recoveries whose calls haven't ended. One that's superseded is here until it has stopped.
   unfinished: Set<Int> = Set(),
@@ -33,8 +35,22 @@ pub fn Scheduler.new() -> Scheduler uses tasks {
   Scheduler { roster: Roster.new(), line: Line.new(), recovery_changed: Notify.new() }
 }
 
-// Returns false if a Supervisor has already used this Scheduler.
-internal fn Scheduler.attach(edit self) -> Bool { not replace(edit @is_attached, true) }
+// Nothing waits on this. It's a Notify because each new one differs from every other.
+internal type SupervisorId = Notify
+
+// Returns the new owner's id, or none if a Supervisor has already used this Scheduler.
+internal fn Scheduler.attach(edit self) -> SupervisorId? uses tasks {
+  if @owner is not none { return none }
+  @owner = Notify.new()
+  @owner
+}
+
+internal fn Scheduler.is_owned_by(self, id: SupervisorId) -> Bool { @owner == id }
+
+// Another Scheduler wouldn't know which devices are paused, or who has the bus.
+fn check_scheduler(owner: SupervisorId) {
+  if not Traffic.is_owned_by(owner) { panic("Traffic isn't this Supervisor's Scheduler") }
+}
 
 internal fn Scheduler.add(edit self, name: Str, mux: Size?) {
   claim @roster.devices == old @roster.devices + [Entry { name, mux }]

@@ -1,9 +1,9 @@
 // A caller's mistakes, which would otherwise send one device's requests to another.
 
-import reinit { Bus, Scheduler, Traffic, supervise }
+import reinit { Bus, BusEvent, Device, Scheduler, Traffic, supervise }
 import sim
 import tasks
-import ./rig { register_rig }
+import ./rig { configure, register_rig }
 
 with reinit
 
@@ -13,12 +13,16 @@ test "a Scheduler serves only one Supervisor" {
   expect tasks.isolated(() => supervise(_ => {})) fails tasks.StopReport { .. }
 }
 
+// If it's called "outer", it has the same name and position as the rig's first device.
+fn device_on_another_bus(name: Str) -> Device {
+  with Traffic = Scheduler.new() {
+    supervise(supervisor => supervisor.register(name, _ => {}))
+  }
+}
+
 test "another bus's device is refused" {
   sim.allow_panics(1)
-  stranger = with Traffic = Scheduler.new() {
-    supervise(supervisor => supervisor.register("stranger", _ => {}))
-  }
-
+  stranger = device_on_another_bus(each("stranger", "outer"))
   supervise(supervisor => {
     _ = register_rig(edit supervisor)
     expect tasks.isolated(() => supervisor.transfer(stranger, [1])) fails tasks.StopReport { .. }
@@ -28,12 +32,32 @@ test "another bus's device is refused" {
 
 test "another bus's multiplexer is refused" {
   sim.allow_panics(1)
-  stranger = with Traffic = Scheduler.new() {
-    supervise(supervisor => supervisor.register("stranger", _ => {}))
-  }
-
+  stranger = device_on_another_bus(each("stranger", "outer"))
   expect tasks.isolated(() => supervise(supervisor => {
     _ = register_rig(edit supervisor)
     _ = supervisor.register("heater", behind: stranger, _ => {})
   })) fails tasks.StopReport { .. }
+}
+
+type Use = register | transfer | recover | handler
+
+test "a Supervisor can't be used with a Scheduler that doesn't know what's paused" {
+  sim.allow_panics(1)
+  use = each(Use.all)
+  expect tasks.isolated(() => with Traffic = Scheduler.new() {
+    supervise(supervisor => {
+      valve =
+        supervisor.register("valve", link => with Traffic = Scheduler.new() { configure(link) })
+      match use {
+        :register => with Traffic = Scheduler.new() {
+          _ = supervisor.register("heater", _ => {})
+        }
+        :transfer => with Traffic = Scheduler.new() { _ = supervisor.transfer(valve, [1]) }
+        :recover => with Traffic = Scheduler.new() { _ = supervisor.recover() }
+        :handler => _ = supervisor.recover()
+      }
+    })
+  }) fails tasks.StopReport { .. }
+
+  expect Bus.events == if use is :handler { [BusEvent.reset] } else { [] }
 }
