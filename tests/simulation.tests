@@ -1,11 +1,13 @@
 // Generated trees of devices, with several tasks that transfer and recover at the same time. The
 // rules are checked against what reached the bus, with no help from the package's own records.
 
-import reinit { Bus, BusEvent, Device, HandlerFailed, Report, Supervisor, TransferError, supervise }
+import reinit {
+  Bus, BusEvent, Device, HandlerFailed, Paused, Report, Supervisor, TransferError, supervise,
+}
 import sim
 import tasks
 
-with reinit, Wire = WireProbe {}
+with reinit, Wire = WireProbe {}, Journal = Entries {}
 
 // A pick chooses among the devices that there are.
 type Pick = Int where 0 <= it < 6
@@ -59,6 +61,16 @@ fn occupy_wire() -> Bool {
   end is :woke
 }
 
+// What the callers and handlers did, in order, which the bus can't see.
+shared port Journal = Entries { add, all }
+
+type Entries { list: List<Entry> = [] }
+type Entry = queued(Int) | recovery_started | handler_started(Int)
+
+fn Entries.add(edit self, entry: Entry) { @list.push(entry) }
+
+fn Entries.all(self) -> List<Entry> { @list }
+
 fn mux_of(parts: [Part], index: Int) -> Int? {
   if index == 0 { none } else { (try parts[index].mux) % index }
 }
@@ -76,6 +88,8 @@ fn register_parts(edit supervisor: Supervisor, parts: [Part]) -> List<Device> {
       "{index}",
       behind: mux_of(parts, index).map(mux => devices[mux]),
       link => {
+        expect link.device.name == "{index}"
+        Journal.add(:handler_started(index))
         _ = link.transfer(setup_begins)
         _ = tasks.sleep(3ms)
         if is_broken { fail HandlerFailed { reason: "broken" } }
@@ -89,12 +103,18 @@ fn register_parts(edit supervisor: Supervisor, parts: [Part]) -> List<Device> {
   devices
 }
 
+fn recover(supervisor: Supervisor) -> Report {
+  if not tasks.is_canceled() { Journal.add(:recovery_started) }
+  supervisor.recover()
+}
+
 fn perform(supervisor: Supervisor, devices: [Device], index: Int, action: Action) -> Ending {
   _ = tasks.sleep(1ms * action.at)
   tasks.limit_waits(action.time_limit.map(ms => 1ms * ms) else 1h, () => {
     :transfer(pick) =
-      action.kind else return :recovered(supervisor.recover() catch _ { return :not_recovered })
+      action.kind else return :recovered(recover(supervisor) catch _ { return :not_recovered })
 
+    Journal.add(:queued(index))
     _ = supervisor.transfer(devices[pick % devices.size], [u8(index)]) catch e {
       return :not_sent(e)
     }
@@ -143,8 +163,53 @@ fn expect_honest_endings(parts: [Part], endings: [Ending], events: [BusEvent]) {
   }
 }
 
-fn sound_names(parts: [Part]) -> List<Text> {
-  indexes(parts.size).filter(index => is_sound(parts, index)).map(index => "{index}")
+// Each device gets its transfers in the order that they were queued.
+fn expect_transfers_in_order(parts: [Part], actions: [Action], events: [BusEvent]) {
+  queued = Journal.all().filter_map(entry => if entry is :queued(index) { index } else { none })
+  for device in 0..parts.size {
+    sent = events.filter_map(event => match event {
+      :transfer(name, [index]) if name == "{device}" and index < actions.size => Int(index)
+      else => none
+    })
+
+    expect sent == queued.filter(index => sent.has(index))
+    expect sent.all(index => actions[index].kind is :transfer(pick) and pick % parts.size == device)
+  }
+}
+
+// Since the start of any recovery, handlers have started in order and only once, so none was an
+// earlier recovery's. The last recovery ran just those that it could reach.
+fn expect_handlers_once(parts: [Part]) {
+  var started = List<Int>()
+  for entry in Journal.all() {
+    match entry {
+      :queued(_) => {}
+      :recovery_started => started.clear()
+      :handler_started(index) => {
+        expect started.last() is not some(previous) or previous < index
+        expect index == 0 or started.has(0)
+        started.push(index)
+      }
+    }
+  }
+
+  expect started == indexes(parts.size)
+    .filter(index => mux_of(parts, index) is not some(mux) or is_sound(parts, mux))
+}
+
+fn expected_report(parts: [Part]) -> Report {
+  var report = Report { resumed: [], paused: [] }
+  for index in 0..parts.size {
+    if is_sound(parts, index) {
+      report.resumed.push("{index}")
+    } else if mux_of(parts, index) is some(mux) and not is_sound(parts, mux) {
+      report.paused.push(Paused { name: "{index}", reason: :behind("{mux}") })
+    } else {
+      report.paused.push(Paused { name: "{index}", reason: :handler_failed("broken") })
+    }
+  }
+
+  report
 }
 
 fn perform_all(supervisor: Supervisor, devices: [Device], actions: [Action]) -> List<Ending> {
@@ -164,7 +229,7 @@ test "in any order of tasks, every sound device gets its transfers" (
           () => perform_all(supervisor, devices, actions),
           () => {
             _ = tasks.sleep(10m)
-            supervisor.recover()
+            recover(supervisor)
           },
         ),
       )
@@ -173,7 +238,9 @@ test "in any order of tasks, every sound device gets its transfers" (
 
   expect_safe_traffic(parts, Bus.events)
   expect_honest_endings(parts, endings, Bus.events)
-  expect last_report.resumed == sound_names(parts)
+  expect_transfers_in_order(parts, actions, Bus.events)
+  expect_handlers_once(parts)
+  expect last_report == expected_report(parts)
   for index, action in actions {
     // A handler's transfer only fails if its recovery does, so every report is the same.
     if endings[index] is :recovered(report) { expect report == last_report }
@@ -193,11 +260,13 @@ test "whatever the bus loses, a later recovery works" (parts: Parts, actions: Ac
       // A request that arrives after its call has returned breaks the port's contract, and nothing
       // could detect it.
       endings = simulate(except: [:late_request], () => perform_all(supervisor, devices, actions))
-      (endings, supervisor.recover())
+      (endings, recover(supervisor))
     })
   }
 
   expect_safe_traffic(parts, Bus.events)
   expect_honest_endings(parts, endings, Bus.events)
-  expect last_report.resumed == sound_names(parts)
+  expect_transfers_in_order(parts, actions, Bus.events)
+  expect_handlers_once(parts)
+  expect last_report == expected_report(parts)
 }
