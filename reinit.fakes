@@ -37,7 +37,8 @@ pub fn FakeBus.plug_in(edit self, device: Str) { @unplugged.swap_remove(device) 
 // Every transfer gets `:line_held` until the bus has been reset.
 pub fn FakeBus.hold_line(edit self) { @is_line_held = true }
 
-// No transfer ever finishes until the bus has been reset.
+// No transfer is answered until the bus has been reset. One that has no deadline times out after a
+// simulated day.
 pub fn FakeBus.hang(edit self) { @is_hung = true }
 
 pub fn FakeBus.fail_next_reset(edit self) { @has_reset_fault = true }

@@ -3,7 +3,7 @@
 import reinit { Bus, Supervisor, supervise }
 import sim
 import tasks
-import ./rig { configure, register_rig, settle, setup }
+import ./rig { configure, register_rig, settle, setup, year }
 
 with reinit
 
@@ -69,6 +69,18 @@ test "a handler that won't be canceled ends before the next reset, and resumes n
   })
 }
 
+test "a recovery waits for an earlier one's handler, however long that takes" {
+  supervise(supervisor => {
+    _ = supervisor.register("heater", link => tasks.uncanceled(2 * year, () => {
+      _ = tasks.sleep(year)
+      configure(link)
+    }))
+
+    expect recover_twice(supervisor) == ["heater"]
+    expect Bus.events == [:reset, :transfer("heater", setup), :reset, :transfer("heater", setup)]
+  })
+}
+
 test "a recovery that runs out of time behind an earlier one never resets the bus" {
   supervise(supervisor => {
     heater = supervisor.register("heater", link => tasks.uncanceled(1h, () => {
@@ -104,7 +116,9 @@ test "a recovery cuts off a transfer that hangs, and keeps the ones that are que
       },
       () => {
         _ = tasks.sleep(1m)
-        supervisor.recover()
+
+        // The hang would time out by itself after a day, which the recovery mustn't wait for.
+        tasks.limit_waits(1s, () => supervisor.recover())
       },
     )
 
@@ -162,6 +176,32 @@ test "a recovery that's superseded during its reset runs no handler, and gives n
   }
 
   expect Bus.events[..2] == [:reset, :reset] and Bus.events.size == 2 + names.size
+}
+
+// A bus whose reset takes a minute, and then fails.
+type FailingReset {}
+
+FailingReset is Bus {
+  fn reset(self) -> Bus.reset {
+    if tasks.sleep(1m) is :woke { :failed } else { :canceled }
+  }
+
+  forward transfer
+}
+
+test "a reset that's cut off isn't reported as one that failed" {
+  with Bus = FailingReset {} {
+    supervise(supervisor => {
+      expect tasks.limit_waits(1s, () => supervisor.recover()) fails :canceled
+      _ = tasks.all(
+        () => { expect supervisor.recover() fails :superseded },
+        () => {
+          settle()
+          expect supervisor.recover() fails :reset_failed
+        },
+      )
+    })
+  }
 }
 
 // A bus whose transfers take a minute, and can't be canceled.

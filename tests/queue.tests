@@ -2,7 +2,7 @@
 
 import reinit { Bus, supervise }
 import tasks
-import ./rig { configure, register_rig, settle, setup }
+import ./rig { configure, register_rig, settle, setup, year }
 
 with reinit
 
@@ -66,7 +66,7 @@ test "transfers behind a failed multiplexer are held, in order, until a recovery
 
     _ = tasks.all(
       () => {
-        _ = tasks.sleep(1h)
+        _ = tasks.sleep(year)
         _ = supervisor.transfer(rig.valve, [9])
         expect Bus.received("valve") == [setup, [9]] and Bus.received("sensor").is_empty()
 

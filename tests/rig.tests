@@ -22,3 +22,6 @@ pub fn register_rig(edit supervisor: Supervisor) -> Rig {
 
 // Lets the other tasks run until they're all waiting.
 pub fn settle() { _ = tasks.sleep(1s) }
+
+// This is longer than any time limit that the package might wrongly set.
+pub const year: Duration = 24h * 365
