@@ -232,6 +232,14 @@ fn Supervisor.run_recovery(self, recovery: Int) -> Report fails RecoveryError {
       and (failure is not none or Supervisor.run_handler(position: due) returned none)
   } except [self]
 
+  // A handler's result only counts if the recovery still had no reason to stop once it had ended.
+  claim before Traffic.record(_, due, _) {
+    last interruption(recovery) returned none
+      and after Supervisor.run_handler(position: ran) returned _ {
+        ran != due or interruption(recovery) called
+      }
+  } except [self]
+
   // It's recorded as paused only for the reason that its multiplexer or its own handler gave.
   claim before Traffic.record(_, due, failure) {
     if failure is some(reason) {

@@ -145,6 +145,9 @@ internal fn Scheduler.report(self) -> Report {
 }
 
 internal fn Scheduler.join(edit self, ticket: Notify, purpose: Purpose) {
+  claim @line.queue == old @line.queue + [Request { ticket, purpose }]
+  claim @line.holder == old @line.holder
+
   @line.join(Request { ticket, purpose })
 }
 
@@ -161,6 +164,11 @@ internal fn Scheduler.try_start(edit self, ticket: Notify) -> Bool {
 }
 
 internal fn Scheduler.leave(edit self, ticket: Notify) uses tasks {
+  // No other request loses the bus, or its place in the queue.
+  claim @line.holder == if old @line.holder == ticket { none } else { old @line.holder }
+  claim @line.queue.filter(request => request.ticket != ticket)
+    == (old @line.queue).filter(request => request.ticket != ticket)
+
   @line.leave(ticket)
   @wake_next()
 }

@@ -1,6 +1,8 @@
 // One recovery at a time, with no other traffic.
 
-import reinit { Bus, DuplicateName, HandlerFailed, Paused, Report, TransferError, supervise }
+import reinit {
+  Bus, BusEvent, Device, DuplicateName, HandlerFailed, Paused, Report, TransferError, supervise,
+}
 import tasks
 import ./rig { configure, register_rig, setup }
 
@@ -43,6 +45,25 @@ test "what's behind a failed multiplexer is left alone until a later recovery" {
 
     Bus.plug_in("outer")
     expect supervisor.recover().resumed == ["outer", "inner", "sensor", "valve"]
+  })
+}
+
+test "in a large tree, each device gets its own handler, and a failure pauses just one branch" {
+  // Device n is behind n / 2. So 3 has all those behind it that begin with the same two bits.
+  numbers = List.filled_by(1000, index => index + 1)
+  reachable = numbers.filter(n => not n.to_radix(2, 1).starts_with("11"))
+  supervise(supervisor => {
+    var devices = List<Device>()
+    for n in numbers {
+      mux = if n == 1 { none } else { devices[n / 2 - 1] }
+      devices.push(supervisor.register("{n}", behind: mux, link => { _ = link.transfer("{n}") }))
+    }
+
+    Bus.unplug("3")
+    report = supervisor.recover()
+    expect report.resumed == reachable.map(n => "{n}")
+    expect report.paused.size == numbers.size - reachable.size
+    expect Bus.events[1..] == reachable.map(n => BusEvent.transfer("{n}", copy "{n}".bytes))
   })
 }
 
