@@ -160,6 +160,9 @@ internal fn Scheduler.try_start(edit self, ticket: Notify) -> Bool {
     }
   }
 
+  // The ticket that was woken does get it.
+  claim result == ((old @line).next(@roster) == ticket)
+
   @line.try_start(ticket, @roster)
 }
 
@@ -168,6 +171,9 @@ internal fn Scheduler.leave(edit self, ticket: Notify) uses tasks {
   claim @line.holder == if old @line.holder == ticket { none } else { old @line.holder }
   claim @line.queue.filter(request => request.ticket != ticket)
     == (old @line.queue).filter(request => request.ticket != ticket)
+
+  // A request that's withdrawn doesn't stay there and block the others.
+  claim old @line.holder == ticket or every request in @line.queue { request.ticket != ticket }
 
   @line.leave(ticket)
   @wake_next()
