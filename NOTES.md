@@ -25,6 +25,8 @@
   the first setup too, call `recover` at the start.
 - A device that's registered after a recovery has started is paused until the next one.
 - A name can be registered only once, and a device can't be removed.
+- A device belongs to the supervisor that registered it. Another bus's is refused even if it has the
+  same name.
 - The package never starts a recovery by itself, even if a transfer gets `:line_held`. If a handler
   leaves the line held, the later handlers fail too, and the report gives that as their reason.
 - A device resumes as soon as its own handler succeeds, while later handlers are still to run.
