@@ -191,7 +191,7 @@ pub fn Supervisor.recover(self) -> Report fails RecoveryError uses Bus, Traffic,
   check_scheduler(@id)
 
   // A caller that can't finish a recovery mustn't pause the devices or supersede one that can.
-  if tasks.is_canceled() { fail :canceled }
+  if has_given_up() { fail :canceled }
 
   recovery = RecoveryInProgress { number: Traffic.begin_recovery() }
   number = recovery.number

@@ -194,11 +194,22 @@ unique type Place { ticket: Notify } cleanup Traffic.leave(ticket)
 // Waits for the bus, which is the caller's until it drops the result. Returns none if the caller is
 // canceled or runs out of time first.
 fn wait_for_bus(purpose: Purpose) -> Place? {
+  if has_given_up() { return none }
+
   ticket = Notify.new()
   place = Place { ticket }
   Traffic.join(ticket, purpose)
   is_turn = ticket.wait_until(() => Traffic.try_start(ticket))
   if is_turn and not tasks.is_canceled() { place } else { none }
+}
+
+// Whether the caller is already canceled or out of time. Only then does this count as a wait, so
+// that a loop which retries lets other tasks run. Any other caller goes straight on, to join the
+// queue or pause the devices before another task can send anything.
+fn has_given_up() -> Bool {
+  if not tasks.is_canceled() { return false }
+  _ = tasks.may_wait()
+  true
 }
 
 // The caller queued for this purpose, was given the bus, and hasn't given it up.
