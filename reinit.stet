@@ -28,6 +28,11 @@ pub port Bus {
 
 // Each of these has claims that it waits its turn.
 claim never uses Bus except [Supervisor.transfer, Link.transfer, reset_bus]
+claim never uses Bus.transfer except [Supervisor.transfer, Link.transfer]
+
+// A reset anywhere else would wipe devices that are still taken to be ready.
+claim never uses Bus.reset except [Supervisor.run_recovery]
+claim never uses Supervisor.run_recovery except [Supervisor.recover]
 
 // Only a recovery runs a handler, or resumes a device.
 claim never uses Supervisor.call_handler except [Supervisor.run_recovery]
