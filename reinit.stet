@@ -258,6 +258,9 @@ fn Supervisor.run_recovery(self, recovery: Int) -> Report fails RecoveryError {
     Bus.reset never called and Traffic.is_alone(recovery) returned true
   } except [self]
 
+  // It counts as unfinished throughout, so a later recovery waits for its handlers in turn.
+  claim Traffic.end_recovery never called except [self]
+
   // The report is taken after the last turn, and is this recovery's.
   claim if succeeds { Traffic.report returned result } except [self]
   claim before Traffic.report {

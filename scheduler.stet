@@ -23,6 +23,11 @@ pub port type Scheduler {
   claim every method except [add] { @roster.devices == old @roster.devices }
   claim every method except [join, try_start, leave] { identical(@line, old @line) }
 
+  // A recovery that's still running is never forgotten, or the next would reset the bus under it.
+  claim every method except [begin_recovery, end_recovery] {
+    identical(@unfinished, old @unfinished)
+  }
+
   // Whichever change puts a ticket first wakes its task, or the bus would sit idle. A task that
   // joins the queue is already awake.
   claim every method except [join] {
