@@ -168,6 +168,16 @@ internal fn Scheduler.try_start(edit self, ticket: Notify) -> Bool {
   // The ticket that was woken does get it.
   claim result == ((old @line).next(@roster) == ticket)
 
+  // Its request alone leaves the queue, and the others keep their order. A refusal changes nothing.
+  spec waiting = old @line.queue
+  claim if result {
+    any at in 0..waiting.size {
+      waiting[at].ticket == ticket and @line.queue == waiting[..at] + waiting[at + 1..]
+    }
+  } else {
+    identical(@line, old @line)
+  }
+
   @line.try_start(ticket, @roster)
 }
 
