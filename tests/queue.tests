@@ -127,3 +127,44 @@ test "a caller that's out of time is told that nothing was sent, even if the bus
     expect Bus.events.is_empty()
   })
 }
+
+// A bus on which the valve takes a year to answer anything but its setup, unless it's cut off.
+type SlowValve {}
+
+SlowValve is Bus {
+  fn transfer(self, device: Str, request: [u8]) -> Bus.transfer {
+    if device == "valve" and request != setup and tasks.sleep(year) is not :woke {
+      return :canceled
+    }
+
+    Bus.transfer(device, request)
+  }
+
+  forward reset
+}
+
+test "a resumed device's transfer isn't cut off when a later handler needs the bus, or ends" {
+  needs_bus = each(false, true)
+  with Bus = SlowValve {} {
+    supervise(supervisor => {
+      valve = supervisor.register("valve", link => configure(link))
+      _ = supervisor.register("heater", link => {
+        _ = tasks.sleep(1m)
+        if needs_bus { configure(link) }
+      })
+
+      (report, _) = tasks.all(
+        () => supervisor.recover(),
+        () => {
+          settle()
+          supervisor.transfer(valve, [1])
+        },
+      )
+
+      expect report.resumed == ["valve", "heater"]
+    })
+  }
+
+  expect Bus.events[..3] == [:reset, :transfer("valve", setup), :transfer("valve", [1])]
+  expect Bus.received("heater") == if needs_bus { [setup] } else { [] }
+}
