@@ -168,3 +168,22 @@ test "a resumed device's transfer isn't cut off when a later handler needs the b
   expect Bus.events[..3] == [:reset, :transfer("valve", setup), :transfer("valve", [1])]
   expect Bus.received("heater") == if needs_bus { [setup] } else { [] }
 }
+
+test "a caller that's canceled just as its turn comes is told that nothing was sent" {
+  with Bus = SlowValve {} {
+    supervise(supervisor => {
+      valve = supervisor.register("valve", _ => {})
+
+      // The first transfer wakes the second as it ends, and the second is canceled before it runs.
+      tasks.cancel_when(
+        () => {
+          settle()
+          expect supervisor.transfer(valve, [2]) fails :withdrawn
+        },
+        () => { expect supervisor.transfer(valve, [1]) == [] },
+      )
+    })
+  }
+
+  expect Bus.events == [:transfer("valve", [1])]
+}
