@@ -1,0 +1,44 @@
+// A bus that takes 50 ms to reset and 10 ms for each transfer, and notes when it carried what.
+
+import reinit { Bus }
+import sim
+import tasks
+
+// Each request is a label, such as "V1", and a reset's is "reset". Times are in milliseconds.
+pub data Slot { label: Text, from: Int, to: Int }
+
+pub shared port Timeline = Slots { now, add, all }
+
+pub type Slots { began: MonotonicTime, list: List<Slot> = [] }
+
+// Starts the timeline at 0 ms, and makes simulated time exact.
+pub fn Slots.new() -> Slots {
+  sim.set_max_delay(0ms)
+  Slots { began: Clock.monotonic() }
+}
+
+pub fn Slots.now(self) -> Int uses Clock { (Clock.monotonic() - @began).ms() }
+
+pub fn Slots.add(edit self, take slot: Slot) { @list.push(slot) }
+
+pub fn Slots.all(self) -> List<Slot> { @list }
+
+pub data TimedBus {}
+
+pub TimedBus is Bus {
+  fn reset(self) -> Bus.reset {
+    if occupy("reset", 50ms) { Bus.reset() } else { :canceled }
+  }
+
+  fn transfer(self, device: Str, request: [u8]) -> Bus.transfer {
+    if occupy(request.utf8_lossy(), 10ms) { Bus.transfer(device, request) } else { :canceled }
+  }
+}
+
+// Returns false if the call is cut off.
+fn occupy(label: Str, time: Duration) -> Bool {
+  from = Timeline.now()
+  end = tasks.sleep(time)
+  Timeline.add(Slot { label, from, to: Timeline.now() })
+  end is :woke
+}

@@ -1,0 +1,184 @@
+// Handlers' transfers and queued transfers take turns on the bus. V1, V2 and so on are queued for a
+// valve, and S1, S2 and so on are sent by the handler of a sensor that's registered after it.
+
+import reinit { Bus, Device, Link, Paused, Report, Supervisor, TransferError, supervise }
+import tasks
+import ./timed_bus { Slot, Slots, TimedBus, Timeline }
+
+with reinit, Timeline = Slots.new()
+
+const both_resumed = Report { resumed: ["valve", "sensor"], paused: [] }
+
+fn register_valve(edit supervisor: Supervisor) -> Device {
+  supervisor.register("valve", link => { _ = link.transfer("setup") })
+}
+
+fn set_up_sensor(link: Link) {
+  tasks.limit_waits(500ms, () => {
+    for n in 1..=3 { _ = link.transfer("S{n}") }
+  })
+}
+
+// Queues V1 to V100 during the first reset, and returns those that failed. Their callers give up at
+// 2 s, except that V2's does at `v2_deadline`.
+fn queue_backlog(
+  supervisor: Supervisor,
+  valve: Device,
+  v2_deadline: Duration = 2s,
+) -> List<(Text, TransferError)> {
+  failures = tasks.map_index(100, index => {
+    label = "V{index + 1}"
+    tasks.limit_waits(if label == "V2" { v2_deadline } else { 2s }, () => {
+      _ = tasks.sleep(1ms + 100us * index)
+      _ = supervisor.transfer(valve, label) catch e { return [(label, e)] }
+      List<(Text, TransferError)>()
+    })
+  })
+
+  failures.flat_map(failure => failure)
+}
+
+// Returns the report, and when the recovery returned.
+fn recover(supervisor: Supervisor) -> (Report, Int) { (supervisor.recover(), Timeline.now()) }
+
+fn numbered(letter: Str, first: Int, last: Int) -> List<Text> {
+  List.filled_by(last - first + 1, index => "{letter}{first + index}")
+}
+
+// A reset at `start`, and then the valve's setup and these transfers, with no gap between them.
+fn reset_and_then(labels: [Text], start: Int = 0) -> List<Slot> {
+  var slots: List<Slot> = [Slot { label: "reset", from: start, to: start + 50 }]
+  for index, label in ["setup"] + labels {
+    slots.push(Slot { label, from: start + 50 + 10 * index, to: start + 60 + 10 * index })
+  }
+
+  slots
+}
+
+test "a backlog for one device doesn't keep a healthy one paused" {
+  with Bus = TimedBus {} {
+    supervise(supervisor => {
+      valve = register_valve(edit supervisor)
+      _ = supervisor.register("sensor", link => set_up_sensor(link))
+      expect tasks.all(() => recover(supervisor), () => queue_backlog(supervisor, valve))
+        == ((both_resumed, 120), [])
+    })
+  }
+
+  expect Timeline.all()
+    == reset_and_then(["V1", "S1", "V2", "S2", "V3", "S3"] + numbered("V", 4, 100))
+  expect Timeline.now() == 1090
+}
+
+test "the backlog has the bus while a handler sleeps, and isn't cut off when it wakes" {
+  with Bus = TimedBus {} {
+    supervise(supervisor => {
+      valve = register_valve(edit supervisor)
+      _ = supervisor.register("sensor", link => tasks.limit_waits(500ms, () => {
+        _ = link.transfer("S1")
+        _ = tasks.sleep(35ms)
+        _ = link.transfer("S2")
+      }))
+
+      expect tasks.all(() => recover(supervisor), () => queue_backlog(supervisor, valve))
+        == ((both_resumed, 130), [])
+    })
+  }
+
+  expect Timeline.all()
+    == reset_and_then(["V1", "S1", "V2", "V3", "V4", "V5", "S2"] + numbered("V", 6, 100))
+}
+
+test "a handler that polls without a pause doesn't shut out a device that's back" {
+  with Bus = TimedBus {} {
+    supervise(supervisor => {
+      valve = register_valve(edit supervisor)
+      _ = supervisor.register("sensor", link => {
+        for n in 1..=50 { _ = link.transfer("S{n}") }
+      })
+
+      (recovered, _) = tasks.all(
+        () => recover(supervisor),
+        () => {
+          _ = tasks.sleep(95ms)
+          supervisor.transfer(valve, "V1")
+        },
+      )
+
+      expect recovered == (both_resumed, 570)
+    })
+  }
+
+  expect Timeline.all() == reset_and_then(numbered("S", 1, 4) + ["V1"] + numbered("S", 5, 50))
+  expect Timeline.all().has(Slot { label: "V1", from: 100, to: 110 })
+}
+
+test "a paused device's backlog takes no turn" {
+  Bus.unplug("valve")
+  with Bus = TimedBus {} {
+    supervise(supervisor => {
+      valve = register_valve(edit supervisor)
+      _ = supervisor.register("sensor", link => set_up_sensor(link))
+      (recovered, failures) =
+        tasks.all(() => recover(supervisor), () => queue_backlog(supervisor, valve))
+
+      paused = Paused { name: "valve", reason: :transfer_failed(:no_answer) }
+      expect recovered == (Report { resumed: ["sensor"], paused: [paused] }, 90)
+      expect failures == numbered("V", 1, 100).map(label => (label, TransferError.withdrawn))
+    })
+  }
+
+  expect Timeline.all() == reset_and_then(["S1", "S2", "S3"])
+}
+
+test "a withdrawn transfer leaves its turn to the next in the backlog" {
+  with Bus = TimedBus {} {
+    supervise(supervisor => {
+      valve = register_valve(edit supervisor)
+      _ = supervisor.register("sensor", link => set_up_sensor(link))
+      expect tasks.all(() => recover(supervisor), () => queue_backlog(supervisor, valve, 75ms))
+        == ((both_resumed, 120), [("V2", :withdrawn)])
+    })
+  }
+
+  expect Timeline.all()
+    == reset_and_then(["V1", "S1", "V3", "S2", "V4", "S3"] + numbered("V", 5, 100))
+}
+
+test "a second recovery drops the first one's waiting request, and the turns begin again" {
+  with Bus = TimedBus {} {
+    supervise(supervisor => {
+      valve = register_valve(edit supervisor)
+      _ = supervisor.register("sensor", link => set_up_sensor(link))
+      (_, recovered, failures) = tasks.all(
+        () => { expect supervisor.recover() fails :superseded },
+        () => {
+          _ = tasks.sleep(85ms)
+          recover(supervisor)
+        },
+        () => queue_backlog(supervisor, valve),
+      )
+
+      expect recovered == (both_resumed, 205) and failures == [("V2", :unconfirmed)]
+    })
+  }
+
+  expect Timeline.all()
+    == reset_and_then(["V1", "S1"])
+      + [Slot { label: "V2", from: 80, to: 85 }]
+      + reset_and_then(["V3", "S1", "V4", "S2", "V5", "S3"] + numbered("V", 6, 100), start: 85)
+}
+
+test "a reset counts as a handler's transfer, so the backlog goes next" {
+  with Bus = TimedBus {} {
+    supervise(supervisor => {
+      valve = supervisor.register("valve", _ => {})
+      _ = supervisor.register("sensor", link => set_up_sensor(link))
+      expect tasks.all(() => recover(supervisor), () => queue_backlog(supervisor, valve))
+        == ((both_resumed, 110), [])
+    })
+  }
+
+  expect Timeline.all().map(slot => slot.label)
+    == ["reset", "V1", "S1", "V2", "S2", "V3", "S3"] + numbered("V", 4, 100)
+}
