@@ -1,0 +1,50 @@
+// This file is only here for its proofs, which are about whole runs of the queue.
+
+import tasks { Notify }
+import ./line { Line, Request }
+import ./roster { Roster }
+
+// Anything that can happen to the queue. A new roster may pause or resume any devices.
+pub type Step = join(Request) | try_start(Notify) | leave(Notify) | set_roster(Roster)
+
+// The longest wait that a recovery's requests have for their turn, or else that queued transfers
+// have. It's measured in the other kind's requests, including one that already had the bus.
+pub fn longest_wait(for_recovery: Bool, steps: [Step]) -> Int {
+  // No backlog holds up a handler, and no handler shuts out the devices that are back.
+  claim result <= 1
+
+  var line = Line.new(), roster = Roster.new()
+  var other_has_bus = false, wait = 0, longest = 0
+  for step in steps {
+    is_waiting = line.queue.any(request => match request.purpose {
+      :recovery => for_recovery
+      :transfer(position) => not for_recovery and roster.is_ready(position)
+    })
+
+    if not is_waiting { wait = if other_has_bus { 1 } else { 0 } }
+
+    match step {
+      :join(request) => line.join(request)
+      :try_start(ticket) => {
+        before = count_queued(line, for_recovery)
+        if line.try_start(ticket, roster) {
+          other_has_bus = count_queued(line, for_recovery) == before
+          wait = if other_has_bus { wait + 1 } else { 0 }
+        }
+      }
+      :leave(ticket) => {
+        if line.holder == ticket { other_has_bus = false }
+        line.leave(ticket)
+      }
+      :set_roster(changed) => roster = changed
+    }
+
+    longest = max(longest, wait)
+  }
+
+  longest
+}
+
+fn count_queued(line: Line, for_recovery: Bool) -> Int {
+  line.queue.count(request => (request.purpose is :recovery) == for_recovery)
+}
