@@ -1,10 +1,7 @@
 # Notes
 
 ## Open questions
-- **Should a handler's transfers go ahead of queued ones?** They don't. They wait behind the backlog
-  of the devices that have already resumed, and that counts against any limit that the handler sets.
-  So a healthy device can fail with `:withdrawn`, and stay paused until the next recovery. Letting
-  them go first would make that rare, but would delay the devices that are already back.
+None.
 
 ## Rules that must always hold
 1. A recovery gives every registered device exactly one turn.
@@ -17,6 +14,11 @@
 7. The report says which devices really came back, and which didn't.
 8. A handler isn't called while its multiplexer is paused.
 9. One recovery never resets the bus twice.
+10. However long the backlog is, a handler that sends one request at a time waits for at most one
+    queued transfer before each.
+11. However much a handler sends, the oldest queued transfer that may be sent waits for at most one
+    of the handler's.
+12. A handler's transfer never cuts off the transfer that has the bus.
 
 ## Other rules
 - Until the first recovery, every device is ready, and no handler has run. To have the handlers do

@@ -1,4 +1,5 @@
-// The queue for the bus, which carries one transfer or reset at a time.
+// The queue for the bus, which carries one transfer or reset at a time. A recovery's requests and
+// queued transfers take turns.
 
 import tasks { Notify }
 import ./roster { Roster }
@@ -10,18 +11,32 @@ internal type Purpose =
 // The ticket identifies the request, and is what its task waits on.
 pub data Request { ticket: Notify, purpose: Purpose }
 
-pub type Line { pub readonly queue: List<Request> = [], pub readonly holder: Notify? = none }
+fn Request.is_recovery(self) -> Bool { @purpose is :recovery }
+
+pub type Line {
+  pub readonly queue: List<Request> = [],
+  pub readonly holder: Notify? = none,
+
+  // Which kind of request has the bus, or had it last.
+  pub readonly was_recovery_last: Bool = false,
+
+  // This saves searching a long backlog for a recovery's request when there's none.
+  recovery_requests: Size = 0,
+}
+  claim @recovery_requests == @queue.count(request => request.is_recovery())
 
 pub fn Line.new() -> Line { Line {} }
 
 pub fn Line.join(edit self, request: Request) {
   claim @queue == old @queue + [request] and @holder == old @holder
+  claim @was_recovery_last == old @was_recovery_last
 
   @queue.push(request)
+  if request.is_recovery() { @recovery_requests += 1 }
 }
 
-// The ticket that may have the bus now. That's the oldest one that isn't being held back, so a
-// paused device doesn't delay the others.
+// The ticket that may have the bus now. That's the oldest of the kind that didn't have it last, or
+// else of the other kind. Those that are held back don't count, so a paused device delays nobody.
 pub fn Line.next(self, roster: Roster) -> Notify? {
   // The bus is never left idle while something could be sent.
   claim (result is none)
@@ -32,14 +47,20 @@ pub fn Line.next(self, roster: Roster) -> Notify? {
 
 fn Line.next_index(self, roster: Roster) -> Size? {
   if @holder is not none { return none }
-  @queue.find_where(request => may_go(request.purpose, roster))
+  if @was_recovery_last {
+    @oldest_ready_transfer(roster) else @oldest_recovery_request()
+  } else {
+    @oldest_recovery_request() else @oldest_ready_transfer(roster)
+  }
 }
 
-fn may_go(purpose: Purpose, roster: Roster) -> Bool {
-  match purpose {
-    :recovery => true
-    :transfer(position) => roster.is_ready(position)
-  }
+fn Line.oldest_recovery_request(self) -> Size? {
+  if @recovery_requests == 0 { return none }
+  @queue.find_where(request => request.is_recovery())
+}
+
+fn Line.oldest_ready_transfer(self, roster: Roster) -> Size? {
+  @queue.find_where(request => request.purpose is :transfer(position) and roster.is_ready(position))
 }
 
 // The rule for holding a transfer, in terms of what the latest recovery has recorded.
@@ -49,26 +70,37 @@ spec fn is_held_back(request: Request, roster: Roster) -> Bool {
     and (position >= roster.outcomes.size or roster.outcomes[position] is not :resumed)
 }
 
+spec fn is_same_kind(a: Request, b: Request) -> Bool {
+  (a.purpose is :recovery) == (b.purpose is :recovery)
+}
+
 // Gives the bus to a ticket if it's next, and returns whether it did.
 pub fn Line.try_start(edit self, ticket: Notify, roster: Roster) -> Bool {
   claim result == ((old self).next(roster) == ticket)
   claim if result { old @holder is none and @holder == ticket } else { identical(self, old self) }
 
-  // The request isn't one that's held back, it passes only those that are, and it alone leaves the
-  // queue.
+  // The request isn't one that's held back, and it alone leaves the queue. Of its own kind, it
+  // passes only those that are held back. Its kind only goes twice in a row if no other is waiting.
   spec waiting = old @queue
   claim if result {
     any at in 0..waiting.size {
       waiting[at].ticket == ticket
         and not is_held_back(waiting[at], roster)
-        and (every earlier in waiting[..at] { is_held_back(earlier, roster) })
         and @queue == waiting[..at] + waiting[at + 1..]
+        and @was_recovery_last == (waiting[at].purpose is :recovery)
+        and (every earlier in waiting[..at] {
+          is_held_back(earlier, roster) or not is_same_kind(earlier, waiting[at])
+        })
+        and (@was_recovery_last != old @was_recovery_last or every other in waiting {
+          is_held_back(other, roster) or is_same_kind(other, waiting[at])
+        })
     }
   }
 
   index = @next_index(roster) else return false
   if @queue[index].ticket != ticket { return false }
-  _ = @queue.remove(index)
+  @was_recovery_last = @queue.remove(index).is_recovery()
+  if @was_recovery_last { @recovery_requests -= 1 }
   @holder = ticket
   true
 }
@@ -81,9 +113,14 @@ pub fn Line.leave(edit self, ticket: Notify) {
     @holder == old @holder and @queue == (old @queue).filter(request => request.ticket != ticket)
   }
 
+  claim @was_recovery_last == old @was_recovery_last
+
   if @holder == ticket {
     @holder = none
   } else {
     @queue.retain(request => request.ticket != ticket)
+    if @recovery_requests > 0 {
+      @recovery_requests = @queue.count(request => request.is_recovery())
+    }
   }
 }

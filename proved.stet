@@ -16,12 +16,18 @@ pub fn longest_wait(for_recovery: Bool, steps: [Step]) -> Int {
   var line = Line.new(), roster = Roster.new()
   var other_has_bus = false, wait = 0, longest = 0
   for step in steps {
+    invariant 0 <= wait <= 1 and longest <= 1
+    invariant if other_has_bus { line.holder is not none }
+    invariant if wait == 1 or other_has_bus { line.was_recovery_last != for_recovery }
+
     is_waiting = line.queue.any(request => match request.purpose {
       :recovery => for_recovery
       :transfer(position) => not for_recovery and roster.is_ready(position)
     })
 
-    if not is_waiting { wait = if other_has_bus { 1 } else { 0 } }
+    if not is_waiting {
+      wait = if other_has_bus { 1 } else { 0 }
+    }
 
     match step {
       :join(request) => line.join(request)

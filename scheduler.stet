@@ -23,6 +23,9 @@ pub port type Scheduler {
   claim every method except [add] { @roster.devices == old @roster.devices }
   claim every method except [join, try_start, leave] { identical(@line, old @line) }
 
+  // Only a request that gets the bus takes a turn.
+  claim every method except [try_start] { @line.was_recovery_last == old @line.was_recovery_last }
+
   // A recovery that's still running is never forgotten, or the next would reset the bus under it.
   claim every method except [begin_recovery, end_recovery] {
     identical(@unfinished, old @unfinished)
@@ -152,6 +155,9 @@ internal fn Scheduler.report(self) -> Report {
 internal fn Scheduler.join(edit self, ticket: Notify, purpose: Purpose) {
   claim @line.queue == old @line.queue + [Request { ticket, purpose }]
   claim @line.holder == old @line.holder
+
+  // It puts no ticket first but its own, so there's nobody to wake.
+  claim @line.next(@roster) == ticket or @line.next(@roster) == (old @line).next(@roster)
 
   @line.join(Request { ticket, purpose })
 }

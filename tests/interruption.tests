@@ -2,7 +2,7 @@
 
 import reinit { Bus, Supervisor, supervise }
 import sim
-import tasks
+import tasks { Notify }
 import ./rig { configure, register_rig, settle, setup, year }
 
 with reinit
@@ -231,7 +231,7 @@ test "a recovery that pauses the first transfer in the queue lets the one behind
         () => { expect supervisor.recover() fails :superseded },
         () => {
           // When this transfer ends, the queue has the valve's next one, and then the heater's
-          // setup. The valve's is woken, but the recovery pauses it before it can run.
+          // setup. The recovery pauses the valve's before either can run.
           _ = tasks.sleep(1s)
           _ = supervisor.transfer(valve, [1])
           supervisor.recover()
@@ -250,6 +250,37 @@ test "a recovery that pauses the first transfer in the queue lets the one behind
     :transfer("heater", setup),
     :reset,
     :transfer("valve", [2]),
+    :transfer("heater", setup),
+  ]
+}
+
+test "a recovery that pauses the transfer whose turn it is lets a handler's go instead" {
+  is_due = Notify.new()
+  with Bus = SlowReset {} {
+    supervise(supervisor => {
+      valve = supervisor.register("valve", _ => is_due.wake_all())
+      _ = supervisor.register("heater", link => tasks.uncanceled(1h, () => configure(link)))
+      _ = tasks.all(
+        () => { expect supervisor.recover() fails :superseded },
+        () => {
+          // The valve's transfer is woken as the valve resumes, and the heater's setup has to wait
+          // for it. But this recovery pauses it before it can run.
+          _ = is_due.wait()
+          tasks.limit_waits(2m, () => supervisor.recover())
+        },
+        () => {
+          settle()
+          supervisor.transfer(valve, [1])
+        },
+      )
+    })
+  }
+
+  expect Bus.events == [
+    :reset,
+    :transfer("heater", setup),
+    :reset,
+    :transfer("valve", [1]),
     :transfer("heater", setup),
   ]
 }
