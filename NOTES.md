@@ -38,6 +38,7 @@ None.
 - A transfer has the bus from when it leaves the queue, a moment before the `Bus` is called. So one
   may fail with `:unconfirmed` without having been sent, or go out just after `recover` was called,
   though always before the reset.
+- A transfer that's withdrawn while it waits takes no turn, even if it was about to go.
 - A recovery cancels an earlier one's handler, and waits for it to end before it resets the bus.
 - If the reset fails, or the recovery's caller is canceled, the devices that hadn't resumed stay
   paused until the next recovery. A caller that's already canceled changes nothing.

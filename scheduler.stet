@@ -220,8 +220,10 @@ fn wait_for_bus(purpose: Purpose) -> Place? {
   ticket = Notify.new()
   place = Place { ticket }
   Traffic.join(ticket, purpose)
-  is_turn = ticket.wait_until(() => Traffic.try_start(ticket))
-  if is_turn and not tasks.is_canceled() { place } else { none }
+
+  // A canceled caller doesn't take the bus, which would use up its kind's turn.
+  is_turn = ticket.wait_until(() => not tasks.is_canceled() and Traffic.try_start(ticket))
+  if is_turn { place } else { none }
 }
 
 // Whether the caller is already canceled or out of time. Only then does this count as a wait, so

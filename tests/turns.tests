@@ -38,6 +38,11 @@ fn queue_backlog(
   failures.flat_map(failure => failure)
 }
 
+fn transfer_at(time: Duration, supervisor: Supervisor, valve: Device, label: Str) {
+  _ = tasks.sleep(time)
+  _ = supervisor.transfer(valve, label)
+}
+
 // Returns the report, and when the recovery returned.
 fn recover(supervisor: Supervisor) -> (Report, Int) { (supervisor.recover(), Timeline.now()) }
 
@@ -97,13 +102,8 @@ test "a handler that polls without a pause doesn't shut out a device that's back
         for n in 1..=50 { _ = link.transfer("S{n}") }
       })
 
-      (recovered, _) = tasks.all(
-        () => recover(supervisor),
-        () => {
-          _ = tasks.sleep(95ms)
-          supervisor.transfer(valve, "V1")
-        },
-      )
+      (recovered, _) =
+        tasks.all(() => recover(supervisor), () => transfer_at(95ms, supervisor, valve, "V1"))
 
       expect recovered == (both_resumed, 570)
     })
@@ -143,6 +143,32 @@ test "a withdrawn transfer leaves its turn to the next in the backlog" {
 
   expect Timeline.all()
     == reset_and_then(["V1", "S1", "V3", "S2", "V4", "S3"] + numbered("V", 5, 100))
+}
+
+test "a transfer that's canceled just as its turn comes doesn't use up the backlog's turn" {
+  with Bus = TimedBus {} {
+    supervise(supervisor => {
+      valve = register_valve(edit supervisor)
+      _ = supervisor.register("sensor", link => set_up_sensor(link))
+      _ = tasks.all(
+        () => supervisor.recover(),
+        () => transfer_at(1ms, supervisor, valve, "V1"),
+        () => tasks.cancel_when(
+          () => {
+            expect transfer_at(2ms, supervisor, valve, "V2") fails :withdrawn
+          },
+          () => {
+            // The second sleep starts after S1 does, so it ends just after S1 has woken V2.
+            _ = tasks.sleep(75ms)
+            _ = tasks.sleep(5ms)
+          },
+        ),
+        () => transfer_at(3ms, supervisor, valve, "V3"),
+      )
+    })
+  }
+
+  expect Timeline.all() == reset_and_then(["V1", "S1", "V3", "S2", "S3"])
 }
 
 test "a second recovery drops the first one's waiting request, and the turns begin again" {

@@ -1,7 +1,7 @@
 // Generated handlers and backlogs, in any order of tasks. The rules for taking turns are checked
 // against when each request was made and when the bus carried it.
 
-import reinit { Bus, Device, HandlerFailed, Link, Supervisor, supervise }
+import reinit { Bus, Device, HandlerFailed, Link, Supervisor, TransferError, supervise }
 import tasks
 import ./timed_bus { Slot, Slots, TimedBus, Timeline }
 
@@ -18,8 +18,9 @@ type Moves = List<Move> where it.size <= 4
 data Driver { moves: Moves, is_broken: Bool }
 type Drivers = List<Driver> where 2 <= it.size <= 3
 
-// Several transfers that are queued together, from 5 ms into the reset.
-data Burst { at: Ticks, device: Pick, extra: Pick, time_limit: Ticks? }
+// Several transfers that are queued together, from 5 ms into the reset. Their callers give up by a
+// deadline or by a cancel.
+data Burst { at: Ticks, device: Pick, extra: Pick, time_limit: Ticks?, is_canceled: Bool }
 type Bursts = List<Burst> where it.size <= 4
 
 // A request, whose label is its position in the journal. A handler's has no device.
@@ -46,9 +47,16 @@ fn Entries.waiting_from(self, call: Call) -> Int? {
   max(call.made_at, try @resumed_at.get(device))
 }
 
-fn record<E>(device: Int?, transfer: fn(Str) -> List<u8> fails E) {
+fn record(device: Int?, transfer: fn(Str) -> List<u8> fails TransferError) {
   index = Journal.begin(device, Timeline.now())
-  _ = transfer("{index}") catch _ {}
+  label = "{index}"
+  _ = transfer(label) catch e {
+    // One that's canceled between leaving the queue and calling the Bus has had the bus too.
+    if e is :unconfirmed and not Timeline.all().any(slot => slot.label == label) {
+      Timeline.add(Slot { label, from: Timeline.now(), to: Timeline.now() })
+    }
+  }
+
   Journal.end(index, Timeline.now())
 }
 
@@ -77,13 +85,20 @@ fn register_drivers(edit supervisor: Supervisor, drivers: [Driver]) -> List<Devi
   devices
 }
 
+fn queue(supervisor: Supervisor, devices: [Device], index: Int) {
+  record(index, label => supervisor.transfer(devices[index], label))
+}
+
 fn queue_burst(supervisor: Supervisor, devices: [Device], burst: Burst) {
   index = burst.device % devices.size
   _ = tasks.sleep(tick * (burst.at + 1))
+  limit = burst.time_limit.map(ticks => tick * ticks) else 1m
   tasks.each_index(burst.extra + 1, _ => {
-    tasks.limit_waits(burst.time_limit.map(ticks => tick * ticks) else 1m, () => {
-      record(index, label => supervisor.transfer(devices[index], label))
-    })
+    if burst.is_canceled {
+      tasks.cancel_when(() => queue(supervisor, devices, index), () => { _ = tasks.sleep(limit) })
+    } else {
+      tasks.limit_waits(limit, () => queue(supervisor, devices, index))
+    }
   })
 }
 
