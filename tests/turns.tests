@@ -195,6 +195,33 @@ test "a second recovery drops the first one's waiting request, and the turns beg
       + reset_and_then(["V3", "S1", "V4", "S2", "V5", "S3"] + numbered("V", 6, 100), start: 85)
 }
 
+test "in any order of tasks, no request that's waiting gets between a recovery and its reset" {
+  // The second recovery starts halfway through one of the first one's transfers.
+  start = 55 + 10 * each(0..7)
+  with Bus = TimedBus {} {
+    supervise(supervisor => {
+      valve = register_valve(edit supervisor)
+      _ = supervisor.register("sensor", link => set_up_sensor(link))
+      _ = simulate(
+        only: [],
+        () => tasks.all(
+          () => { expect supervisor.recover() fails :superseded },
+          () => {
+            _ = tasks.sleep(1ms * start)
+            expect supervisor.recover() == both_resumed
+          },
+          () => tasks.each_index(4, index => {
+            transfer_at(1ms * (index + 1), supervisor, valve, "V{index + 1}") catch :unconfirmed {}
+          }),
+        ),
+      )
+    })
+  }
+
+  expect Timeline.all().first_where(slot => slot.from >= start)
+    == Slot { label: "reset", from: start, to: start + 50 }
+}
+
 test "a reset counts as a handler's transfer, so the backlog goes next" {
   with Bus = TimedBus {} {
     supervise(supervisor => {
