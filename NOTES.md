@@ -40,6 +40,7 @@ None.
   though always before the reset.
 - A transfer that's withdrawn while it waits takes no turn, even if it was about to go.
 - A recovery cancels an earlier one's handler, and waits for it to end before it resets the bus.
+  A request of that handler's that's still waiting is withdrawn, unless it's shielded from cancels.
 - If the reset fails, or the recovery's caller is canceled, the devices that hadn't resumed stay
   paused until the next recovery. A caller that's already canceled changes nothing.
 - A canceled caller that keeps retrying doesn't keep other tasks from running.

@@ -171,7 +171,7 @@ pub fn Supervisor.transfer(self, device: Device, request: [u8]) -> List<u8> fail
   _place = wait_for_bus(:transfer(device.position)) else fail :withdrawn
 
   // A transfer that hangs would otherwise keep the bus from the recovery that's meant to free it.
-  cancel_if_obsolete(() => not Traffic.is_ready(device.position), () => send(device, request))
+  cancel_if_paused(device.position, () => send(device, request))
 }
 
 // Pauses every device, resets the bus, and runs the handlers one at a time, in the order that they
@@ -200,7 +200,7 @@ pub fn Supervisor.recover(self) -> Report fails RecoveryError uses Bus, Traffic,
 
   recovery = RecoveryInProgress { number: Traffic.begin_recovery() }
   number = recovery.number
-  cancel_if_obsolete(() => Traffic.is_superseded(number), () => @run_recovery(number))
+  cancel_if_superseded(number, () => @run_recovery(number))
 }
 
 fn Supervisor.run_recovery(self, recovery: Int) -> Report fails RecoveryError {
@@ -357,6 +357,7 @@ pub fn Link.transfer(self, request: [u8]) -> List<u8> fails TransferError uses B
 
   check_scheduler(@device.owner)
   _place = wait_for_bus(:recovery) else fail :withdrawn
+  if is_about_to_be_canceled() { fail :withdrawn }
   send(@device, request)
 }
 

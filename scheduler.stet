@@ -12,7 +12,10 @@ pub port type Scheduler {
   // The recoveries whose calls haven't ended. One that's superseded is here until it has stopped.
   unfinished: Set<Int> = Set(),
 
-  // This is woken whenever a recovery begins or ends.
+  // Those that haven't been canceled. One that's superseded is here until it notices that.
+  uncanceled: Set<Int> = Set(),
+
+  // This is woken whenever a recovery begins, is canceled or ends.
   recovery_changed: Notify,
 }
   // Only a recovery pauses or resumes a device, and it loses no device and no queued request.
@@ -77,6 +80,7 @@ internal fn Scheduler.begin_recovery(edit self) -> Int uses tasks {
 
   recovery = @roster.begin_recovery()
   @unfinished.add(recovery)
+  @uncanceled.add(recovery)
   wake(@recovery_changed)
   @wake_next()
   recovery
@@ -89,7 +93,16 @@ internal fn Scheduler.end_recovery(edit self, recovery: Int) uses tasks {
   }
 
   @unfinished.swap_remove(recovery)
+  @note_canceled(recovery)
+}
+
+internal fn Scheduler.note_canceled(edit self, recovery: Int) uses tasks {
+  @uncanceled.swap_remove(recovery)
   wake(@recovery_changed)
+}
+
+internal fn Scheduler.is_cancel_pending(self) -> Bool {
+  @uncanceled.any(recovery => @is_superseded(recovery))
 }
 
 internal fn Scheduler.recovery_changes(self) -> Notify { @recovery_changed }
@@ -257,10 +270,25 @@ fn wait_for_earlier_recoveries(recovery: Int) -> Bool {
   Traffic.recovery_changes().wait_until(() => Traffic.is_alone(recovery))
 }
 
-// Calls `work`, and cancels its waits if a new recovery makes `is_obsolete` true.
-fn cancel_if_obsolete<R, E>(
-  is_obsolete: concurrent nonblocking fn() -> Bool,
-  work: fn() -> R fails E,
-) -> R fails E {
-  tasks.cancel_when(work, () => { _ = Traffic.recovery_changes().wait_until(is_obsolete) })
+// Calls `work`, and cancels its waits if a new recovery pauses the device.
+fn cancel_if_paused<R, E>(position: Size, work: fn() -> R fails E) -> R fails E {
+  tasks.cancel_when(work, () => {
+    _ = Traffic.recovery_changes().wait_until(() => not Traffic.is_ready(position))
+  })
+}
+
+// Calls `work`, and cancels its waits if a newer recovery starts.
+fn cancel_if_superseded<R, E>(recovery: Int, work: fn() -> R fails E) -> R fails E {
+  tasks.cancel_when(work, () => {
+    _ = Traffic.recovery_changes().wait_until(() => Traffic.is_superseded(recovery))
+    Traffic.note_canceled(recovery)
+  })
+}
+
+// A superseded recovery is canceled by another task, which may not have run yet. This waits for it,
+// and returns whether the caller is then canceled. A handler that shields itself isn't.
+fn is_about_to_be_canceled() -> Bool {
+  if not Traffic.is_cancel_pending() { return false }
+  _ = Traffic.recovery_changes().wait_until(() => not Traffic.is_cancel_pending())
+  tasks.is_canceled()
 }

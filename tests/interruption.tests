@@ -81,6 +81,27 @@ test "a recovery waits for an earlier one's handler, however long that takes" {
   })
 }
 
+test "a handler that won't be canceled gets the bus, even if its recovery had run out of time" {
+  supervise(supervisor => {
+    _ = supervisor.register("heater", link => tasks.uncanceled(1h, () => {
+      _ = tasks.sleep(1m)
+      configure(link)
+    }))
+
+    _ = tasks.all(
+      () => {
+        expect tasks.limit_waits(500ms, () => supervisor.recover()) fails :superseded
+      },
+      () => {
+        settle()
+        supervisor.recover()
+      },
+    )
+
+    expect Bus.events == [:reset, :transfer("heater", setup), :reset, :transfer("heater", setup)]
+  })
+}
+
 test "a recovery that runs out of time behind an earlier one never resets the bus" {
   supervise(supervisor => {
     heater = supervisor.register("heater", link => tasks.uncanceled(1h, () => {
