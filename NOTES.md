@@ -9,9 +9,10 @@ None.
 3. Nothing that I queued reaches my device until its handler has succeeded after the latest reset.
 4. If a handler fails, that device and everything behind it stay paused, and the others resume.
 5. A second recovery abandons the first, which starts no more handlers and resumes no device. The
-   second runs each handler once, afresh, even one that succeeded in the first.
+   second runs each handler once, afresh, even one that succeeded in the first, unless it's in a
+   suspended branch. A recovery abandons every restore in the same way, running or waiting.
 6. My transfers are sent one at a time, in order for each device, and none is dropped or sent twice.
-7. The report says which devices really came back, and which didn't.
+7. A report gives each device's state at the moment when it's made.
 8. A handler isn't called while its multiplexer is paused.
 9. One recovery never resets the bus twice.
 10. However long the backlog is, a handler that sends one request at a time waits for at most one
@@ -19,11 +20,20 @@ None.
 11. However much a handler sends, the oldest queued transfer that may be sent waits for at most one
     of the handler's.
 12. A handler's transfer never cuts off the transfer that has the bus.
+13. From suspending a device until restoring it, no handler in its branch starts and no queued
+    transfer to the branch is given the bus, whatever recoveries happen.
+14. Suspending and restoring never reset the bus, and never pause, set up or cut off a device
+    outside the branch.
+15. No two handlers ever run at once.
+16. A device is said to be ready exactly when its queued transfers may be sent.
+17. A paused device becomes ready only by its own handler's success, and is never ready while its
+    multiplexer is paused.
 
 ## Other rules
-- Until the first recovery, every device is ready, and no handler has run. To have the handlers do
-  the first setup too, call `recover` at the start.
-- A device that's registered after a recovery has started is paused until the next one.
+- Until the first recovery, a device is ready as soon as it's registered, without its handler. To
+  have the handlers do the first setup too, call `recover` at the start.
+- A device that's registered after a recovery has started, or behind a paused multiplexer, is paused
+  until a recovery or a restore sets it up.
 - A name can be registered only once, and a device can't be removed.
 - A device belongs to the supervisor that registered it. Another bus's is refused even if it has the
   same name.
@@ -31,17 +41,29 @@ None.
   one, runs the handlers on the one that they were registered under, and reports success.
 - The package never starts a recovery by itself, even if a transfer gets `:line_held`. If a handler
   leaves the line held, the later handlers fail too, and the report gives that as their reason.
-- A recovery puts no limit of its own on a handler. The limit is the driver's to set.
+- A recovery or a restore puts no limit on a handler. The limit is the driver's to set.
 - A device resumes as soon as its own handler succeeds, while later handlers are still to run.
 - A recovery cancels the transfer that has the bus. That one is never sent again, since it may have
-  moved an actuator. The transfers that were still queued are kept.
+  moved an actuator. The transfers that were still queued are kept. It also cancels one that a
+  suspension had left to finish.
 - A transfer has the bus from when it leaves the queue, a moment before the `Bus` is called. So one
   may fail with `:unconfirmed` without having been sent, or go out just after `recover` was called,
-  though always before the reset.
+  though always before the reset. It may also go out just after `suspend` was called.
 - A transfer that's withdrawn while it waits takes no turn, even if it was about to go.
 - A recovery cancels an earlier one's handler, and waits for it to end before it resets the bus.
   A request of that handler's that's still waiting is withdrawn, unless it's shielded from cancels.
+  The same goes for a handler that a suspension cancels, so a shielded one can still send.
+- The result of a handler that a suspension canceled doesn't count, even if the device is restored
+  before the handler ends. That restore runs the handler afresh.
+- A handler's failure outlasts a suspension, and a later run whose result doesn't count. It's the
+  device's reason again once the suspension is lifted and its multiplexer is ready.
 - If the reset fails, or the recovery's caller is canceled, the devices that hadn't resumed stay
-  paused until the next recovery. A caller that's already canceled changes nothing.
+  paused until a recovery or a restore sets them up. A caller that's already canceled changes
+  nothing.
+- A caller that's canceled can still suspend a device, and ask its state.
+- A restore that's superseded leaves the suspension lifted, so the recovery sets the branch up.
+- Suspending a device while its restore is waiting or running doesn't fail the restore, which leaves
+  the device alone and reports it as suspended.
 - A canceled caller that keeps retrying doesn't keep other tasks from running.
-- A panic in a handler isn't treated as a failure. It ends the unit of work that called `recover`.
+- A panic in a handler isn't treated as a failure. It ends the unit of work that called `recover`
+  or `restore`.
