@@ -63,11 +63,10 @@ fn Line.oldest_ready_transfer(self, roster: Roster) -> Size? {
   @queue.find_where(request => request.purpose is :transfer(position) and roster.is_ready(position))
 }
 
-// The rule for holding a transfer, in terms of what the latest recovery has recorded.
+// The rule for holding a transfer, in terms of what the roster has recorded.
 spec fn is_held_back(request: Request, roster: Roster) -> Bool {
   request.purpose is :transfer(position)
-    and roster.recoveries > 0
-    and (position >= roster.outcomes.size or roster.outcomes[position] is not :resumed)
+    and (position >= roster.outcomes.size or roster.outcomes[position] is not :ready)
 }
 
 spec fn is_same_kind(a: Request, b: Request) -> Bool {

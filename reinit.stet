@@ -9,10 +9,11 @@ import runs
 import tasks { Notify }
 import ./failures
 import ./line { Line, Purpose, Request }
-import ./roster { Entry, Outcome, Roster }
+import ./roster { Entry, Roster }
 
 pub type TransferError = failures.TransferError
 pub type PauseReason = failures.PauseReason
+pub type DeviceState = roster.DeviceState
 
 // The hardware, which the daemon provides in its own protocol. It gets one call at a time, and sets
 // its own timeouts. A canceled call has to return promptly, since a recovery waits for it, and no
@@ -174,6 +175,16 @@ pub fn Supervisor.transfer(self, device: Device, request: [u8]) -> List<u8> fail
   cancel_if_paused(device.position, () => send(device, request))
 }
 
+// Says whether a device is ready, or why it's paused. It never waits.
+pub fn Supervisor.state(self, device: Device) -> DeviceState uses Traffic {
+  require @has(device), "the device is another Supervisor's"
+
+  claim Traffic.state(device.position) returned result
+
+  check_scheduler(@id)
+  Traffic.state(device.position)
+}
+
 // Pauses every device, resets the bus, and runs the handlers one at a time, in the order that they
 // were registered. A handler that fails doesn't fail the recovery, but shows in the report.
 //
@@ -206,23 +217,23 @@ pub fn Supervisor.recover(self) -> Report fails RecoveryError uses Bus, Traffic,
 fn Supervisor.run_recovery(self, recovery: Int) -> Report fails RecoveryError {
   // A recovery that finishes has given each device one turn, in the order of registration.
   claim if succeeds {
-    Traffic.record.calls.map(call => Int(call.args.position)) == range_list(0, @drivers.size)
+    Traffic.is_due.calls.map(call => Int(call.args.position)) == range_list(0, @drivers.size)
   } except [self]
 
   // A handler runs at most once, in its device's turn.
   claim before Supervisor.run_handler(position: due) {
-    due == Traffic.record.calls.size and Supervisor.run_handler(position: due) never called
+    due + 1 == Traffic.is_due.calls.size and Supervisor.run_handler(position: due) never called
   } except [self]
 
   // It's skipped just when its multiplexer is paused in its turn, so every other runs exactly once.
-  claim before Traffic.obstacle(due) { due == Traffic.record.calls.size } except [self]
+  claim before Traffic.is_due(due) { due == Traffic.is_due.calls.size } except [self]
   claim before Supervisor.run_handler(position: due) {
-    last Traffic.obstacle(due) returned none
+    last Traffic.is_due(due) returned true
   } except [self]
 
   claim if succeeds {
     every due in 0..@drivers.size {
-      Supervisor.run_handler(position: due) called or Traffic.obstacle(due) returned some(_)
+      Supervisor.run_handler(position: due) called or Traffic.is_due(due) returned false
     }
   } except [self]
 
@@ -245,12 +256,9 @@ fn Supervisor.run_recovery(self, recovery: Int) -> Report fails RecoveryError {
       }
   } except [self]
 
-  // It's recorded as paused only for the reason that its multiplexer or its own handler gave.
+  // It's recorded as paused only for the reason that its own handler gave.
   claim before Traffic.record(_, due, failure) {
-    if failure is some(reason) {
-      Traffic.obstacle(due) returned some(reason)
-        or Supervisor.run_handler(position: due) returned some(reason)
-    }
+    if failure is some(reason) { Supervisor.run_handler(position: due) returned some(reason) }
   } except [self]
 
   // The bus is reset once, after every earlier recovery has ended, so nothing wipes a device again.
@@ -264,7 +272,7 @@ fn Supervisor.run_recovery(self, recovery: Int) -> Report fails RecoveryError {
   // The report is taken after the last turn, and is this recovery's.
   claim if succeeds { Traffic.report returned result } except [self]
   claim before Traffic.report {
-    Traffic.record.calls.size == @drivers.size
+    Traffic.is_due.calls.size == @drivers.size
       and last Traffic.is_superseded(recovery) returned false
   } except [self]
 
@@ -281,7 +289,8 @@ fn Supervisor.run_recovery(self, recovery: Int) -> Report fails RecoveryError {
 
   for position in 0..@drivers.size {
     if interruption(recovery) is some(error) { fail error }
-    failure = Traffic.obstacle(position) else @run_handler(position)
+    if not Traffic.is_due(position) { continue }
+    failure = @run_handler(position)
 
     // A cancel cuts a handler's waits short, so it may have returned before its device was ready.
     if interruption(recovery) is some(error) { fail error }

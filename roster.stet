@@ -1,4 +1,4 @@
-// The registered devices, and how far the latest recovery has got with them.
+// The registered devices, and which of them are ready.
 //
 // A device is known by its position, which is its place in the order of registration. That's also
 // the run order, since a multiplexer has to be registered before the devices behind it.
@@ -6,7 +6,12 @@
 import ./failures { PauseReason }
 
 pub data Entry { name: Text, mux: Size? }
-pub type Outcome = resumed | paused(PauseReason)
+
+// What has come of setting a device up, since the latest recovery began.
+pub type Outcome = ready | failed(PauseReason) | not_set_up
+
+// A device is ready when its queued transfers may be sent.
+pub type DeviceState = ready | paused(PauseReason)
 
 pub type Roster {
   pub readonly devices: List<Entry> = [],
@@ -14,61 +19,48 @@ pub type Roster {
   // How many recoveries have started, which is also the latest one's number.
   pub readonly recoveries: Int = 0,
 
-  // What the latest recovery did with each device that has had its turn, by position.
+  // Each device's outcome, by position.
   pub readonly outcomes: List<Outcome> = [],
 }
-  claim @outcomes.size <= @devices.size
-  claim @recoveries >= 0 and (@recoveries > 0 or @outcomes.is_empty())
+  claim @outcomes.size == @devices.size and @recoveries >= 0
 
   // Every multiplexer comes before the devices behind it.
   claim every position, device in @devices {
     if device.mux is some(mux) { mux < position }
   }
 
-  // No device resumes unless its multiplexer has.
+  // No device is ready unless its multiplexer is.
   claim every position, outcome in @outcomes {
-    if outcome is :resumed and @devices[position].mux is some(mux) { @outcomes[mux] is :resumed }
+    if outcome is :ready and @devices[position].mux is some(mux) { @outcomes[mux] is :ready }
   }
 
 pub fn Roster.new() -> Roster { Roster {} }
 
-// Adds a device at the end of the run order.
+// Adds a device at the end of the run order. Until the first recovery, it has lost nothing.
 pub fn Roster.add(edit self, take device: Entry) {
   require device.mux is not some(mux) or mux < @devices.size
 
-  claim @devices == old @devices + [old device]
-  claim @outcomes == old @outcomes and @recoveries == old @recoveries
+  claim @devices == old @devices + [old device] and @recoveries == old @recoveries
 
+  claim @outcomes
+    == old @outcomes + [
+      if @recoveries == 0 and @paused_mux(old @devices.size) is none {
+        :ready
+      } else {
+        :not_set_up
+      },
+    ]
+
+  is_ready = @recoveries == 0 and (device.mux is not some(mux) or @is_ready(mux))
+  @outcomes.push(if is_ready { :ready } else { :not_set_up })
   @devices.push(device)
 }
 
-// Whether queued transfers may go to a device. Until the first recovery, it has lost nothing.
+// Whether queued transfers may go to a device.
 pub fn Roster.is_ready(self, position: Size) -> Bool {
-  claim result
-    == (@recoveries == 0 or (position < @outcomes.size and @outcomes[position] is :resumed))
+  claim result == (position < @outcomes.size and @outcomes[position] is :ready)
 
-  @recoveries == 0 or @outcomes.get(position) is some(:resumed)
-}
-
-// Pauses every device, and returns the new recovery's number.
-pub fn Roster.begin_recovery(edit self) -> Int {
-  claim result == @recoveries and @recoveries == old @recoveries + 1
-  claim every position: Size { not @is_ready(position) }
-  claim @outcomes.is_empty() and @devices == old @devices
-
-  @recoveries += 1
-  @outcomes.clear()
-  @recoveries
-}
-
-// Says why a device can't be reached, if its multiplexer is paused.
-pub fn Roster.obstacle(self, position: Size) -> PauseReason? {
-  require position < @devices.size
-
-  claim (result is not none) == (@devices[position].mux is some(mux) and not @is_ready(mux))
-
-  mux = try @devices[position].mux
-  if @is_ready(mux) { none } else { :behind(@devices[mux].name) }
+  @outcomes.get(position) is some(:ready)
 }
 
 // The device's multiplexer, if it has one and that's paused.
@@ -76,39 +68,86 @@ pub spec fn Roster.paused_mux(self, position: Size) -> Entry? {
   if @devices.get(position)?.mux is some(mux) and not @is_ready(mux) { @devices[mux] } else { none }
 }
 
-// How a device's turn has to end. A paused multiplexer comes before any failure of its own.
-pub spec fn Roster.outcome_of(self, position: Size, failure: PauseReason?) -> Outcome {
-  if @paused_mux(position) is some(mux) {
-    :paused(:behind(mux.name))
-  } else if failure is some(reason) {
-    :paused(reason)
-  } else {
-    :resumed
+pub fn Roster.state(self, position: Size) -> DeviceState {
+  require position < @devices.size
+
+  claim (result is :ready) == @is_ready(position)
+
+  // A paused device is given the first reason that applies.
+  claim if result is :paused(reason) {
+    if @paused_mux(position) is some(mux) {
+      reason == :behind(mux.name)
+    } else if @outcomes[position] is :failed(failure) {
+      reason == failure
+    } else {
+      reason is :not_set_up
+    }
+  }
+
+  if @obstacle(position) is some(reason) { return :paused(reason) }
+  match @outcomes[position] {
+    :ready => :ready
+    :failed(reason) => :paused(reason)
+    :not_set_up => :paused(:not_set_up)
   }
 }
 
-// Ends a device's turn in a recovery. `failure` is none if its handler succeeded.
+// Says why a device can't be reached, if its multiplexer is paused.
+fn Roster.obstacle(self, position: Size) -> PauseReason? {
+  mux = try @devices[position].mux
+  if @is_ready(mux) { none } else { :behind(@devices[mux].name) }
+}
+
+// Whether a device's handler should run, if its turn came now.
+pub fn Roster.is_due(self, position: Size) -> Bool {
+  require position < @devices.size
+
+  claim result == (not @is_ready(position) and @paused_mux(position) is none)
+
+  not @is_ready(position) and @obstacle(position) is none
+}
+
+// Pauses every device, and returns the new recovery's number.
+pub fn Roster.begin_recovery(edit self) -> Int {
+  claim result == @recoveries and @recoveries == old @recoveries + 1
+  claim every outcome in @outcomes { outcome is :not_set_up }
+  claim @devices == old @devices
+
+  @recoveries += 1
+  @outcomes = List.filled(@devices.size, Outcome.not_set_up)
+  @recoveries
+}
+
+// Takes the result of a device's handler in a recovery. `failure` is none if it succeeded.
 pub fn Roster.record(edit self, recovery: Int, position: Size, take failure: PauseReason?) {
-  require recovery != @recoveries
-    or (recovery > 0 and position == @outcomes.size and position < @devices.size)
+  require recovery != @recoveries or (position < @devices.size and @is_due(position))
 
   // A recovery that has been superseded changes nothing.
   claim if recovery != @recoveries { identical(self, old self) }
 
-  // The device resumes exactly when its handler succeeded and its multiplexer has resumed.
-  claim if recovery == @recoveries {
-    @is_ready(position)
-      == (old failure is none and (@devices[position].mux is not some(mux) or @is_ready(mux)))
-  }
-
-  // No other device is affected.
-  claim if recovery == @recoveries {
-    @outcomes.size == position + 1 and @outcomes[..position] == old @outcomes
-  }
+  // The device resumes exactly when its handler succeeded, and no other is affected.
+  claim if recovery == @recoveries { @has_recorded(old self, position, old failure) }
 
   claim @devices == old @devices and @recoveries == old @recoveries
 
   if recovery != @recoveries { return }
-  reason = @obstacle(position) else failure
-  @outcomes.push(if reason is some(why) { :paused(why) } else { :resumed })
+  @outcomes[position] = if failure is some(reason) { :failed(reason) } else { :ready }
+}
+
+// The outcomes are those of `earlier`, but for one device's, which is its handler's result.
+pub spec fn Roster.has_recorded(
+  self,
+  earlier: Roster,
+  position: Size,
+  failure: PauseReason?,
+) -> Bool {
+  @outcomes.size == earlier.outcomes.size and every at, outcome in @outcomes {
+    if at != position {
+      outcome == earlier.outcomes[at]
+    } else if failure is some(reason) {
+      outcome == :failed(reason)
+    } else {
+      outcome is :ready
+    }
+  }
 }

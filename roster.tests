@@ -32,9 +32,12 @@ test "a failed multiplexer pauses everything behind it, and nothing else" {
   var roster = nested_roster()
   _ = roster.begin_recovery()
   roster.record(1, 0, broken)
-  for position in 1..4 { roster.record(1, position, none) }
-  expect roster.outcomes
-    == [:paused(broken), :paused(:behind("outer")), :paused(:behind("inner")), :resumed]
+  for position in 1..4 {
+    if roster.is_due(position) { roster.record(1, position, none) }
+  }
+
+  expect List.filled_by(4, position => roster.state(position))
+    == [:paused(broken), :paused(:behind("outer")), :paused(:behind("inner")), :ready]
 }
 
 test "a new recovery forgets what the last one did" {

@@ -19,7 +19,7 @@ pub port type Scheduler {
   recovery_changed: Notify,
 }
   // Only a recovery pauses or resumes a device, and it loses no device and no queued request.
-  claim every method except [begin_recovery, record] {
+  claim every method except [add, begin_recovery, record] {
     @roster.recoveries == old @roster.recoveries and @roster.outcomes == old @roster.outcomes
   }
 
@@ -65,6 +65,11 @@ fn check_scheduler(owner: SupervisorId) {
 
 internal fn Scheduler.add(edit self, name: Str, mux: Size?) {
   claim @roster.devices == old @roster.devices + [Entry { name, mux }]
+  claim @roster.recoveries == old @roster.recoveries
+  claim @roster.outcomes[..old @roster.outcomes.size] == old @roster.outcomes
+
+  // A device that comes after a recovery has begun needs its handler.
+  claim if @roster.recoveries > 0 { not @roster.is_ready(old @roster.devices.size) }
 
   @roster.add(Entry { name, mux })
 }
@@ -122,17 +127,23 @@ internal fn Scheduler.is_alone(self, recovery: Int) -> Bool {
 
 internal fn Scheduler.is_ready(self, position: Size) -> Bool { @roster.is_ready(position) }
 
-internal fn Scheduler.obstacle(self, position: Size) -> PauseReason? {
-  claim result == @roster.paused_mux(position).map(mux => PauseReason.behind(mux.name))
+internal fn Scheduler.state(self, position: Size) -> DeviceState {
+  claim result == @roster.state(position)
 
-  @roster.obstacle(position)
+  @roster.state(position)
+}
+
+internal fn Scheduler.is_due(self, position: Size) -> Bool {
+  claim result == @roster.is_due(position)
+
+  @roster.is_due(position)
 }
 
 internal fn Scheduler.record(edit self, recovery: Int, position: Size, take failure: PauseReason?)
     uses tasks {
-  // The device resumes unless its handler failed or its multiplexer is paused.
+  // The device resumes unless its handler failed.
   claim if recovery == @roster.recoveries {
-    @roster.outcomes == old @roster.outcomes + [(old @roster).outcome_of(position, old failure)]
+    @roster.has_recorded(old @roster, position, old failure)
   } else {
     identical(@roster, old @roster)
   }
@@ -142,23 +153,22 @@ internal fn Scheduler.record(edit self, recovery: Int, position: Size, take fail
 }
 
 internal fn Scheduler.report(self) -> Report {
-  // Each device that has had its turn is listed once, and as resumed only if it did resume.
-  spec positions = range_list(0, @roster.outcomes.size)
+  // Each device is listed once, and as resumed only if it's ready.
+  spec positions = range_list(0, @roster.devices.size)
+  spec held = positions.filter(at => not @roster.is_ready(at))
   claim result.resumed
     == positions.filter(at => @roster.is_ready(at)).map(at => @roster.devices[at].name)
-  claim result.paused.map(paused => paused.name)
-    == positions.filter(at => not @roster.is_ready(at)).map(at => @roster.devices[at].name)
+  claim result.paused.map(paused => paused.name) == held.map(at => @roster.devices[at].name)
 
-  // A paused device is given the reason that was recorded for it.
-  claim result.paused.map(paused => Outcome.paused(paused.reason))
-    == @roster.outcomes.filter(outcome => outcome is not :resumed)
+  // A paused device is given the reason that asking its state would give.
+  claim result.paused.map(paused => DeviceState.paused(paused.reason))
+    == held.map(at => @roster.state(at))
 
   var report = Report { resumed: [], paused: [] }
-  for position, outcome in @roster.outcomes {
-    name = @roster.devices[position].name
-    match outcome {
-      :resumed => report.resumed.push(name)
-      :paused(reason) => report.paused.push(Paused { name, reason })
+  for position, device in @roster.devices {
+    match @roster.state(position) {
+      :ready => report.resumed.push(device.name)
+      :paused(reason) => report.paused.push(Paused { name: device.name, reason })
     }
   }
 

@@ -20,13 +20,20 @@ fn device_on_another_bus(name: Str) -> Device {
   }
 }
 
+type DeviceCall = transfer | state
+
 test "another bus's device is refused" {
   sim.allow_panics(1)
   stranger = device_on_another_bus(each("stranger", "outer"))
+  call = each(DeviceCall.all)
   supervise(supervisor => {
-    _ = register_rig(edit supervisor)
-    expect tasks.isolated(() => supervisor.transfer(stranger, [1])) fails tasks.StopReport { .. }
-    expect Bus.events.is_empty()
+    rig = register_rig(edit supervisor)
+    expect tasks.isolated(() => match call {
+      :transfer => _ = supervisor.transfer(stranger, [1])
+      :state => _ = supervisor.state(stranger)
+    }) fails tasks.StopReport { .. }
+
+    expect Bus.events.is_empty() and supervisor.state(rig.outer) == :ready
   })
 }
 
@@ -39,7 +46,7 @@ test "another bus's multiplexer is refused" {
   })) fails tasks.StopReport { .. }
 }
 
-type Use = register | transfer | recover | handler
+type Use = register | transfer | recover | handler | state
 
 test "a Supervisor can't be used with a Scheduler that doesn't know what's paused" {
   sim.allow_panics(1)
@@ -55,6 +62,7 @@ test "a Supervisor can't be used with a Scheduler that doesn't know what's pause
         :transfer => with Traffic = Scheduler.new() { _ = supervisor.transfer(valve, [1]) }
         :recover => with Traffic = Scheduler.new() { _ = supervisor.recover() }
         :handler => _ = supervisor.recover()
+        :state => with Traffic = Scheduler.new() { _ = supervisor.state(valve) }
       }
     })
   }) fails tasks.StopReport { .. }

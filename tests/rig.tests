@@ -1,6 +1,6 @@
 // The devices and handlers that the tests share.
 
-import reinit { Device, Link, Supervisor }
+import reinit { Device, DeviceState, Link, Supervisor }
 import tasks
 
 // The request that the handlers send.
@@ -18,6 +18,10 @@ pub fn register_rig(edit supervisor: Supervisor) -> Rig {
   sensor = supervisor.register("sensor", behind: inner, link => configure(link))
   valve = supervisor.register("valve", link => configure(link))
   Rig { outer, inner, sensor, valve }
+}
+
+pub fn Rig.states(self, supervisor: Supervisor) -> List<DeviceState> {
+  [@outer, @inner, @sensor, @valve].map(device => supervisor.state(device))
 }
 
 // Lets the other tasks run until they're all waiting.
