@@ -21,6 +21,7 @@ pub type PauseReason =
   | transfer_failed(TransferError)  // One of its handler's transfers failed.
   | handler_failed(Text)            // Its handler gave up, for this reason.
   | behind(Text)                    // Its multiplexer, which has this name, is paused.
+  | suspended                       // It has been taken out of service.
   | not_set_up                      // It's waiting for a recovery to run its handler.
 
 pub PauseReason is Shown {
@@ -29,6 +30,7 @@ pub PauseReason is Shown {
       :transfer_failed(error) => "{error}"
       :handler_failed(reason) => reason
       :behind(mux) => "it's behind {mux}, which is paused"
+      :suspended => "it's suspended"
       :not_set_up => "it hasn't been set up"
     }
   }

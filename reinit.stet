@@ -9,7 +9,7 @@ import runs
 import tasks { Notify }
 import ./failures
 import ./line { Line, Purpose, Request }
-import ./roster { Entry, Roster }
+import ./roster { Entry, Roster, is_in_branch }
 
 pub type TransferError = failures.TransferError
 pub type PauseReason = failures.PauseReason
@@ -172,7 +172,7 @@ pub fn Supervisor.transfer(self, device: Device, request: [u8]) -> List<u8> fail
   _place = wait_for_bus(:transfer(device.position)) else fail :withdrawn
 
   // A transfer that hangs would otherwise keep the bus from the recovery that's meant to free it.
-  cancel_if_paused(device.position, () => send(device, request))
+  cancel_on_recovery(() => send(device, request))
 }
 
 // Says whether a device is ready, or why it's paused. It never waits.
@@ -183,6 +183,17 @@ pub fn Supervisor.state(self, device: Device) -> DeviceState uses Traffic {
 
   check_scheduler(@id)
   Traffic.state(device.position)
+}
+
+// Takes a device out of service, and pauses it and everything behind it. Their queued transfers are
+// kept, and one that has the bus is left to finish. It never waits.
+pub fn Supervisor.suspend(self, device: Device) uses Traffic, tasks {
+  require @has(device), "the device is another Supervisor's"
+
+  claim Traffic.suspend(device.position) called and Traffic.suspend.calls.size == 1
+
+  check_scheduler(@id)
+  Traffic.suspend(device.position)
 }
 
 // Pauses every device, resets the bus, and runs the handlers one at a time, in the order that they
@@ -294,7 +305,7 @@ fn Supervisor.run_recovery(self, recovery: Int) -> Report fails RecoveryError {
 
     // A cancel cuts a handler's waits short, so it may have returned before its device was ready.
     if interruption(recovery) is some(error) { fail error }
-    Traffic.record(recovery, position, failure)
+    if Traffic.is_due(position) { Traffic.record(recovery, position, failure) }
   }
 
   if interruption(recovery) is some(error) { fail error }

@@ -1,7 +1,8 @@
 // The registered devices, and which of them are ready.
 //
 // A device is known by its position, which is its place in the order of registration. That's also
-// the run order, since a multiplexer has to be registered before the devices behind it.
+// the run order, since a multiplexer has to be registered before the devices behind it. A device's
+// branch is that device and everything behind it.
 
 import ./failures { PauseReason }
 
@@ -21,8 +22,11 @@ pub type Roster {
 
   // Each device's outcome, by position.
   pub readonly outcomes: List<Outcome> = [],
+
+  // Whether each device has been suspended itself, by position.
+  pub readonly suspended: List<Bool> = [],
 }
-  claim @outcomes.size == @devices.size and @recoveries >= 0
+  claim @outcomes.size == @devices.size and @suspended.size == @devices.size and @recoveries >= 0
 
   // Every multiplexer comes before the devices behind it.
   claim every position, device in @devices {
@@ -34,6 +38,11 @@ pub type Roster {
     if outcome is :ready and @devices[position].mux is some(mux) { @outcomes[mux] is :ready }
   }
 
+  // No device is ready while it's suspended.
+  claim every position, outcome in @outcomes {
+    if outcome is :ready { not @suspended[position] }
+  }
+
 pub fn Roster.new() -> Roster { Roster {} }
 
 // Adds a device at the end of the run order. Until the first recovery, it has lost nothing.
@@ -41,6 +50,7 @@ pub fn Roster.add(edit self, take device: Entry) {
   require device.mux is not some(mux) or mux < @devices.size
 
   claim @devices == old @devices + [old device] and @recoveries == old @recoveries
+  claim @suspended == old @suspended + [false]
 
   claim @outcomes
     == old @outcomes + [
@@ -53,7 +63,30 @@ pub fn Roster.add(edit self, take device: Entry) {
 
   is_ready = @recoveries == 0 and (device.mux is not some(mux) or @is_ready(mux))
   @outcomes.push(if is_ready { :ready } else { :not_set_up })
+  @suspended.push(false)
   @devices.push(device)
+}
+
+// Whether a device is `root`, or is behind it through any number of multiplexers.
+pub spec fn is_in_branch(devices: [Entry], position: Size, root: Size) -> Bool {
+  if position == root { return true }
+  mux = devices.get(position)?.mux else return false
+  mux < position and is_in_branch(devices, mux, root)
+}
+
+// A device's branch, in the run order.
+pub fn Roster.branch(self, root: Size) -> List<Size> {
+  require root < @devices.size
+
+  claim result == range_list(0, @devices.size).filter(at => is_in_branch(@devices, at, root))
+
+  var is_inside = List<Bool>(), branch = List<Size>()
+  for position, device in @devices {
+    is_inside.push(position == root or (device.mux is some(mux) and is_inside[mux]))
+    if is_inside[position] { branch.push(position) }
+  }
+
+  branch
 }
 
 // Whether queued transfers may go to a device.
@@ -75,7 +108,9 @@ pub fn Roster.state(self, position: Size) -> DeviceState {
 
   // A paused device is given the first reason that applies.
   claim if result is :paused(reason) {
-    if @paused_mux(position) is some(mux) {
+    if @suspended[position] {
+      reason is :suspended
+    } else if @paused_mux(position) is some(mux) {
       reason == :behind(mux.name)
     } else if @outcomes[position] is :failed(failure) {
       reason == failure
@@ -92,8 +127,9 @@ pub fn Roster.state(self, position: Size) -> DeviceState {
   }
 }
 
-// Says why a device can't be reached, if its multiplexer is paused.
+// Says why a device can't be set up, if it's suspended or its multiplexer is paused.
 fn Roster.obstacle(self, position: Size) -> PauseReason? {
+  if @suspended[position] { return :suspended }
   mux = try @devices[position].mux
   if @is_ready(mux) { none } else { :behind(@devices[mux].name) }
 }
@@ -102,7 +138,8 @@ fn Roster.obstacle(self, position: Size) -> PauseReason? {
 pub fn Roster.is_due(self, position: Size) -> Bool {
   require position < @devices.size
 
-  claim result == (not @is_ready(position) and @paused_mux(position) is none)
+  claim result
+    == (not @is_ready(position) and not @suspended[position] and @paused_mux(position) is none)
 
   not @is_ready(position) and @obstacle(position) is none
 }
@@ -111,11 +148,36 @@ pub fn Roster.is_due(self, position: Size) -> Bool {
 pub fn Roster.begin_recovery(edit self) -> Int {
   claim result == @recoveries and @recoveries == old @recoveries + 1
   claim every outcome in @outcomes { outcome is :not_set_up }
-  claim @devices == old @devices
+  claim @devices == old @devices and @suspended == old @suspended
 
   @recoveries += 1
   @outcomes = List.filled(@devices.size, Outcome.not_set_up)
   @recoveries
+}
+
+// Takes a device out of service, which pauses its whole branch.
+pub fn Roster.suspend(edit self, root: Size) {
+  require root < @devices.size
+
+  claim every at, is_suspended in @suspended { is_suspended == (at == root or old @suspended[at]) }
+
+  // What was ready in the branch has to be set up again. Nothing else changes.
+  claim every at, outcome in @outcomes {
+    if is_in_branch(@devices, at, root) and old @outcomes[at] is :ready {
+      outcome is :not_set_up
+    } else {
+      outcome == old @outcomes[at]
+    }
+  }
+
+  claim @devices == old @devices and @recoveries == old @recoveries
+
+  branch = @branch(root)
+  for position in branch {
+    if @outcomes[position] is :ready { @outcomes[position] = :not_set_up }
+  }
+
+  @suspended[root] = true
 }
 
 // Takes the result of a device's handler in a recovery. `failure` is none if it succeeded.
@@ -128,7 +190,7 @@ pub fn Roster.record(edit self, recovery: Int, position: Size, take failure: Pau
   // The device resumes exactly when its handler succeeded, and no other is affected.
   claim if recovery == @recoveries { @has_recorded(old self, position, old failure) }
 
-  claim @devices == old @devices and @recoveries == old @recoveries
+  claim @devices == old @devices and @recoveries == old @recoveries and @suspended == old @suspended
 
   if recovery != @recoveries { return }
   @outcomes[position] = if failure is some(reason) { :failed(reason) } else { :ready }

@@ -18,11 +18,15 @@ pub port type Scheduler {
   // This is woken whenever a recovery begins, is canceled or ends.
   recovery_changed: Notify,
 }
-  // Only a recovery pauses or resumes a device, and it loses no device and no queued request.
-  claim every method except [add, begin_recovery, record] {
-    @roster.recoveries == old @roster.recoveries and @roster.outcomes == old @roster.outcomes
+  // Only a recovery or a suspension pauses a device, and only a handler's result resumes one.
+  claim every method except [add, begin_recovery, suspend, record] {
+    @roster.outcomes == old @roster.outcomes
   }
 
+  claim every method except [begin_recovery] { @roster.recoveries == old @roster.recoveries }
+  claim every method except [add, suspend] { @roster.suspended == old @roster.suspended }
+
+  // None of that loses a device or a queued request.
   claim every method except [add] { @roster.devices == old @roster.devices }
   claim every method except [join, try_start, leave] { identical(@line, old @line) }
 
@@ -65,7 +69,7 @@ fn check_scheduler(owner: SupervisorId) {
 
 internal fn Scheduler.add(edit self, name: Str, mux: Size?) {
   claim @roster.devices == old @roster.devices + [Entry { name, mux }]
-  claim @roster.recoveries == old @roster.recoveries
+  claim @roster.suspended == old @roster.suspended + [false]
   claim @roster.outcomes[..old @roster.outcomes.size] == old @roster.outcomes
 
   // A device that comes after a recovery has begun needs its handler.
@@ -125,7 +129,19 @@ internal fn Scheduler.is_alone(self, recovery: Int) -> Bool {
   @unfinished.all(each => each == recovery)
 }
 
-internal fn Scheduler.is_ready(self, position: Size) -> Bool { @roster.is_ready(position) }
+internal fn Scheduler.latest_recovery(self) -> Int { @roster.recoveries }
+
+internal fn Scheduler.suspend(edit self, root: Size) uses tasks {
+  // The whole branch is paused, and no other device is.
+  claim every at in 0..@roster.devices.size {
+    @roster.is_ready(at)
+        == ((old @roster).is_ready(at) and not is_in_branch(@roster.devices, at, root))
+      and @roster.suspended[at] == (at == root or old @roster.suspended[at])
+  }
+
+  @roster.suspend(root)
+  @wake_next()
+}
 
 internal fn Scheduler.state(self, position: Size) -> DeviceState {
   claim result == @roster.state(position)
@@ -280,10 +296,11 @@ fn wait_for_earlier_recoveries(recovery: Int) -> Bool {
   Traffic.recovery_changes().wait_until(() => Traffic.is_alone(recovery))
 }
 
-// Calls `work`, and cancels its waits if a new recovery pauses the device.
-fn cancel_if_paused<R, E>(position: Size, work: fn() -> R fails E) -> R fails E {
+// Calls `work`, and cancels its waits if a recovery starts. A suspension leaves it to finish.
+fn cancel_on_recovery<R, E>(work: fn() -> R fails E) -> R fails E {
+  latest = Traffic.latest_recovery()
   tasks.cancel_when(work, () => {
-    _ = Traffic.recovery_changes().wait_until(() => not Traffic.is_ready(position))
+    _ = Traffic.recovery_changes().wait_until(() => Traffic.is_superseded(latest))
   })
 }
 

@@ -20,7 +20,7 @@ fn device_on_another_bus(name: Str) -> Device {
   }
 }
 
-type DeviceCall = transfer | state
+type DeviceCall = transfer | state | suspend
 
 test "another bus's device is refused" {
   sim.allow_panics(1)
@@ -31,6 +31,7 @@ test "another bus's device is refused" {
     expect tasks.isolated(() => match call {
       :transfer => _ = supervisor.transfer(stranger, [1])
       :state => _ = supervisor.state(stranger)
+      :suspend => supervisor.suspend(stranger)
     }) fails tasks.StopReport { .. }
 
     expect Bus.events.is_empty() and supervisor.state(rig.outer) == :ready
@@ -46,7 +47,7 @@ test "another bus's multiplexer is refused" {
   })) fails tasks.StopReport { .. }
 }
 
-type Use = register | transfer | recover | handler | state
+type Use = register | transfer | recover | handler | state | suspend
 
 test "a Supervisor can't be used with a Scheduler that doesn't know what's paused" {
   sim.allow_panics(1)
@@ -63,6 +64,7 @@ test "a Supervisor can't be used with a Scheduler that doesn't know what's pause
         :recover => with Traffic = Scheduler.new() { _ = supervisor.recover() }
         :handler => _ = supervisor.recover()
         :state => with Traffic = Scheduler.new() { _ = supervisor.state(valve) }
+        :suspend => with Traffic = Scheduler.new() { supervisor.suspend(valve) }
       }
     })
   }) fails tasks.StopReport { .. }

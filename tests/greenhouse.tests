@@ -1,0 +1,73 @@
+// A mux with a thermometer and a fan behind it, and an unrelated valve, for the tests of suspending
+// and restoring on a timed bus. Each handler's request is labeled with its device's name.
+
+import reinit { Device, DeviceState, Link, Paused, Supervisor }
+import tasks
+import ./timed_bus { Slot, Timeline }
+
+// The devices whose handlers have been called, in order.
+pub shared port Handlers = HandlerCalls { note, called }
+
+pub type HandlerCalls { names: List<Text> }
+
+pub fn HandlerCalls.new() -> HandlerCalls { HandlerCalls { names: [] } }
+
+pub fn HandlerCalls.note(edit self, name: Str) { @names.push(name) }
+
+pub fn HandlerCalls.called(self) -> List<Text> { @names }
+
+pub data Greenhouse { mux: Device, thermometer: Device, fan: Device, valve: Device }
+
+// What the thermometer's handler does. A shielded one sleeps for 100 ms first, and ignores cancels.
+pub type Thermometer = sound | hangs | shielded
+
+pub const all_four: List<Text> = ["mux", "thermometer", "fan", "valve"]
+
+pub fn register_greenhouse(edit supervisor: Supervisor, kind: Thermometer = :sound) -> Greenhouse {
+  mux = supervisor.register("mux", link => set_up(link, :sound))
+  thermometer = supervisor.register("thermometer", behind: mux, link => set_up(link, kind))
+  fan = supervisor.register("fan", behind: mux, link => set_up(link, :sound))
+  valve = supervisor.register("valve", link => set_up(link, :sound))
+  Greenhouse { mux, thermometer, fan, valve }
+}
+
+fn set_up(link: Link, kind: Thermometer) {
+  Handlers.note(link.device.name)
+  match kind {
+    :sound => _ = link.transfer(link.device.name)
+    :hangs => _ = tasks.sleep(forever)
+    :shielded => tasks.uncanceled(1h, () => {
+      _ = tasks.sleep(100ms)
+      _ = link.transfer(link.device.name)
+    })
+  }
+}
+
+pub fn Greenhouse.states(self, supervisor: Supervisor) -> List<DeviceState> {
+  [@mux, @thermometer, @fan, @valve].map(device => supervisor.state(device))
+}
+
+pub fn suspended(name: Str) -> Paused { Paused { name, reason: :suspended } }
+
+pub fn behind_mux(name: Str) -> Paused { Paused { name, reason: :behind("mux") } }
+
+pub fn sleep_until(ms: Int) { _ = tasks.sleep(1ms * (ms - Timeline.now())) }
+
+// Makes a call at a given time. Returns its result, and when it returned.
+pub fn at<R: Owned, E>(ms: Int, call: fn() -> R fails E) -> (R, Int) fails E {
+  sleep_until(ms)
+  result = call()
+  (result, Timeline.now())
+}
+
+// The slots of resets and transfers that follow each other with no gap.
+pub fn back_to_back(start: Int, labels: [Str]) -> List<Slot> {
+  var slots = List<Slot>(), from = start
+  for label in labels {
+    to = from + if label == "reset" { 50 } else { 10 }
+    slots.push(Slot { label, from, to })
+    from = to
+  }
+
+  slots
+}

@@ -1,0 +1,105 @@
+// Taking a device out of service.
+
+import reinit { Bus, Report, supervise }
+import tasks
+import ./greenhouse {
+  HandlerCalls, Handlers, at, back_to_back, behind_mux, register_greenhouse, sleep_until, suspended,
+}
+import ./rig { configure, register_rig }
+import ./timed_bus { Slot, Slots, TimedBus, Timeline }
+
+with reinit, Timeline = Slots.new(), Handlers = HandlerCalls.new()
+
+const only_valve = Report {
+  resumed: ["valve"],
+  paused: [suspended("mux"), behind_mux("thermometer"), behind_mux("fan")],
+}
+
+test "suspending pauses a whole branch and nothing else, and doing it again changes nothing" {
+  supervise(supervisor => {
+    rig = register_rig(edit supervisor)
+    for _ in 0..2 {
+      supervisor.suspend(rig.inner)
+      expect rig.states(supervisor)
+        == [:ready, :paused(:suspended), :paused(:behind("inner")), :ready]
+    }
+
+    expect tasks.limit_waits(1h, () => supervisor.transfer(rig.sensor, [1])) fails :withdrawn
+    _ = supervisor.transfer(rig.outer, [2])
+    expect Bus.events == [:transfer("outer", [2])]
+  })
+}
+
+test "recoveries call no handler in a suspended branch" {
+  with Bus = TimedBus {} {
+    supervise(supervisor => {
+      house = register_greenhouse(edit supervisor)
+      supervisor.suspend(house.mux)
+      for _ in 0..2 { expect supervisor.recover() == only_valve }
+    })
+  }
+
+  expect Handlers.called() == ["valve", "valve"]
+}
+
+test "a transfer that a suspension left to finish is still cut off by a recovery" {
+  with Bus = TimedBus {} {
+    supervise(supervisor => {
+      house = register_greenhouse(edit supervisor)
+      _ = tasks.all(
+        () => {
+          expect supervisor.transfer(house.fan, "F1") fails :unconfirmed
+        },
+        () => {
+          sleep_until(2)
+          supervisor.suspend(house.mux)
+          expect at(5, () => supervisor.recover()) == (only_valve, 65)
+        },
+      )
+    })
+  }
+
+  expect Timeline.all()
+    == [Slot { label: "F1", from: 0, to: 5 }] + back_to_back(5, ["reset", "valve"])
+}
+
+test "suspending the device whose transfer is about to go lets the next one go" {
+  with Bus = TimedBus {} {
+    supervise(supervisor => {
+      house = register_greenhouse(edit supervisor)
+      _ = tasks.all(
+        () => {
+          _ = supervisor.transfer(house.valve, "V1")
+          supervisor.suspend(house.fan)
+        },
+        () => {
+          sleep_until(1)
+          expect tasks.limit_waits(1s, () => supervisor.transfer(house.fan, "F1")) fails :withdrawn
+        },
+        () => at(2, () => supervisor.transfer(house.valve, "V2")),
+      )
+    })
+  }
+
+  expect Timeline.all() == back_to_back(0, ["V1", "V2"])
+}
+
+test "a device that's registered behind a suspended one is paused, even before any recovery" {
+  supervise(supervisor => {
+    rig = register_rig(edit supervisor)
+    supervisor.suspend(rig.outer)
+    late = supervisor.register("late", behind: rig.inner, link => configure(link))
+    expect supervisor.state(late) == :paused(:behind("inner"))
+    expect tasks.limit_waits(1h, () => supervisor.transfer(late, [1])) fails :withdrawn
+  })
+}
+
+test "a caller that's out of time can still suspend a device" {
+  supervise(supervisor => {
+    rig = register_rig(edit supervisor)
+    tasks.limit_waits(0s, () => {
+      supervisor.suspend(rig.valve)
+      expect supervisor.state(rig.valve) == :paused(:suspended)
+    })
+  })
+}
