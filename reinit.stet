@@ -186,7 +186,8 @@ pub fn Supervisor.state(self, device: Device) -> DeviceState uses Traffic {
 }
 
 // Takes a device out of service, and pauses it and everything behind it. Their queued transfers are
-// kept, and one that has the bus is left to finish. It never waits.
+// kept, and one that has the bus is left to finish. A handler of theirs that's running is canceled.
+// It never waits.
 pub fn Supervisor.suspend(self, device: Device) uses Traffic, tasks {
   require @has(device), "the device is another Supervisor's"
 
@@ -221,71 +222,27 @@ pub fn Supervisor.recover(self) -> Report fails RecoveryError uses Bus, Traffic,
   if has_given_up() { fail :canceled }
 
   recovery = RecoveryInProgress { number: Traffic.begin_recovery() }
-  number = recovery.number
-  cancel_if_superseded(number, () => @run_recovery(number))
+  @run_recovery(recovery.number)
 }
 
 fn Supervisor.run_recovery(self, recovery: Int) -> Report fails RecoveryError {
-  // A recovery that finishes has given each device one turn, in the order of registration.
-  claim if succeeds {
-    Traffic.is_due.calls.map(call => Int(call.args.position)) == range_list(0, @drivers.size)
-  } except [self]
-
-  // A handler runs at most once, in its device's turn.
-  claim before Supervisor.run_handler(position: due) {
-    due + 1 == Traffic.is_due.calls.size and Supervisor.run_handler(position: due) never called
-  } except [self]
-
-  // It's skipped just when its multiplexer is paused in its turn, so every other runs exactly once.
-  claim before Traffic.is_due(due) { due == Traffic.is_due.calls.size } except [self]
-  claim before Supervisor.run_handler(position: due) {
-    last Traffic.is_due(due) returned true
-  } except [self]
-
-  claim if succeeds {
-    every due in 0..@drivers.size {
-      Supervisor.run_handler(position: due) called or Traffic.is_due(due) returned false
-    }
-  } except [self]
-
-  // It runs after the reset, and only while this is the latest recovery.
-  claim before Supervisor.run_handler {
-    Bus.reset returned :done and last Traffic.is_superseded(recovery) returned false
-  } except [self]
-
-  // A device is recorded as set up only if its own handler succeeded.
-  claim before Traffic.record(number, due, failure) {
-    number == recovery
-      and (failure is not none or Supervisor.run_handler(position: due) returned none)
-  } except [self]
-
-  // A handler's result only counts if the recovery still had no reason to stop once it had ended.
-  claim before Traffic.record(_, due, _) {
-    last interruption(recovery) returned none
-      and after Supervisor.run_handler(position: ran) returned _ {
-        ran != due or interruption(recovery) called
-      }
-  } except [self]
-
-  // It's recorded as paused only for the reason that its own handler gave.
-  claim before Traffic.record(_, due, failure) {
-    if failure is some(reason) { Supervisor.run_handler(position: due) returned some(reason) }
-  } except [self]
-
   // The bus is reset once, after every earlier recovery has ended, so nothing wipes a device again.
   claim before Bus.reset {
     Bus.reset never called and Traffic.is_alone(recovery) returned true
   } except [self]
 
+  // After the reset, every device gets its turn, in the order of registration.
+  claim before Supervisor.give_turns(_, number, positions) {
+    Bus.reset returned :done
+      and Supervisor.give_turns never called
+      and number == recovery
+      and positions == range_list(0, @drivers.size)
+  } except [self]
+
+  claim if succeeds { Supervisor.give_turns returned result } except [self]
+
   // It counts as unfinished throughout, so a later recovery waits for its handlers in turn.
   claim Traffic.end_recovery never called except [self]
-
-  // The report is taken after the last turn, and is this recovery's.
-  claim if succeeds { Traffic.report returned result } except [self]
-  claim before Traffic.report {
-    Traffic.is_due.calls.size == @drivers.size
-      and last Traffic.is_superseded(recovery) returned false
-  } except [self]
 
   // It gives up only for the reason that it names, and never because a handler failed.
   claim if fails :reset_failed { reset_bus returned false } except [self]
@@ -294,22 +251,94 @@ fn Supervisor.run_recovery(self, recovery: Int) -> Report fails RecoveryError {
     interruption returned some(:canceled) or wait_for_earlier_recoveries returned false
   } except [self]
 
-  // An earlier recovery's handler could otherwise write to its device after this reset.
-  if not wait_for_earlier_recoveries(recovery) { fail interruption(recovery) else :canceled }
-  if not reset_bus() { fail interruption(recovery) else :reset_failed }
+  cancel_if_stopped(recovery, () => {
+    // An earlier recovery's handler could otherwise write to its device after this reset.
+    if not wait_for_earlier_recoveries(recovery) { fail interruption(recovery) else :canceled }
+    if not reset_bus() { fail interruption(recovery) else :reset_failed }
+  })
 
-  for position in 0..@drivers.size {
-    if interruption(recovery) is some(error) { fail error }
-    if not Traffic.is_due(position) { continue }
-    failure = @run_handler(position)
+  @give_turns(recovery, List.filled_by(@drivers.size, position => Size(position)))
+}
 
-    // A cancel cuts a handler's waits short, so it may have returned before its device was ready.
-    if interruption(recovery) is some(error) { fail error }
-    if Traffic.is_due(position) { Traffic.record(recovery, position, failure) }
+// Gives each of these devices one turn, in order, and then reports.
+fn Supervisor.give_turns(self, recovery: Int, positions: [Size]) -> Report fails RecoveryError {
+  claim if succeeds {
+    Traffic.begin_turn.calls.map(call => call.args.position) == positions
+  } except [self]
+
+  // The report is taken after the last turn, and is this recovery's.
+  claim if succeeds { Traffic.report returned result } except [self]
+  claim before Traffic.report {
+    Traffic.begin_turn.calls.size == positions.size
+      and last Traffic.is_superseded(recovery) returned false
+  } except [self]
+
+  // A cancel can't be taken back, so an abandoned handler ends one pass of this loop. The turns
+  // don't get a pass each, since that would let a queued transfer in ahead of the next handler.
+  var done = 0
+  loop {
+    finished = cancel_if_stopped(recovery, () => {
+      while done < positions.size {
+        was_abandoned = @give_turn(recovery, positions[done])
+        done += 1
+        if was_abandoned { return none }
+      }
+
+      if interruption(recovery) is some(error) { fail error }
+      some(Traffic.report())
+    })
+
+    if finished is some(report) { return report }
   }
+}
+
+// Runs a device's handler if it's due. Returns whether a suspension abandoned the handler.
+fn Supervisor.give_turn(self, recovery: Int, position: Size) -> Bool fails RecoveryError {
+  // The handler runs once if the device is due, and only while this is the latest recovery.
+  claim before Supervisor.run_handler(position: due) {
+    due == position
+      and Supervisor.run_handler never called
+      and last Traffic.begin_turn(recovery, position) returned true
+      and last Traffic.is_superseded(recovery) returned false
+  } except [self]
+
+  claim if succeeds {
+    Supervisor.run_handler called or Traffic.begin_turn(recovery, position) returned false
+  } except [self]
+
+  // What's recorded is the result of the device's own handler.
+  claim before Traffic.record(number, due, failure) {
+    number == recovery and due == position and Supervisor.run_handler returned failure
+  } except [self]
+
+  // The result counts exactly when there was still no reason to stop once the handler had ended.
+  claim before Traffic.record {
+    after Supervisor.run_handler returned _ {
+      last Traffic.is_abandoned(recovery) returned false
+        and last interruption(recovery) returned none
+    }
+  } except [self]
+
+  claim if succeeds {
+    Supervisor.run_handler never called
+      or Traffic.record called
+      or Traffic.is_abandoned(recovery) returned true
+  } except [self]
 
   if interruption(recovery) is some(error) { fail error }
-  Traffic.report()
+  if not Traffic.begin_turn(recovery, position) { return false }
+  failure = @run_handler(position)
+
+  // This comes first, since the suspension's cancel would pass for the caller's.
+  if Traffic.is_abandoned(recovery) {
+    Traffic.discard_turn(recovery)
+    return true
+  }
+
+  // A cancel cuts a handler's waits short, so it may have returned before its device was ready.
+  if interruption(recovery) is some(error) { fail error }
+  Traffic.record(recovery, position, failure)
+  false
 }
 
 // Says why a recovery has to stop, if it does.
@@ -377,7 +406,6 @@ pub fn Link.transfer(self, request: [u8]) -> List<u8> fails TransferError uses B
 
   check_scheduler(@device.owner)
   _place = wait_for_bus(:recovery) else fail :withdrawn
-  if is_about_to_be_canceled() { fail :withdrawn }
   send(@device, request)
 }
 

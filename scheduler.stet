@@ -12,10 +12,13 @@ pub port type Scheduler {
   // The recoveries whose calls haven't ended. One that's superseded is here until it has stopped.
   unfinished: Set<Int> = Set(),
 
-  // Those that haven't been canceled. One that's superseded is here until it notices that.
+  // Those whose work can be canceled, and hasn't been. One that must stop is here until it notices.
   uncanceled: Set<Int> = Set(),
 
-  // This is woken whenever a recovery begins, is canceled or ends.
+  // The handler that's running, if there is one.
+  turn: Turn? = none,
+
+  // This is woken whenever a recovery begins or ends, or a handler is abandoned.
   recovery_changed: Notify,
 }
   // Only a recovery or a suspension pauses a device, and only a handler's result resumes one.
@@ -45,6 +48,9 @@ pub port type Scheduler {
       wake(ticket) called
     }
   }
+
+// A handler is abandoned when its branch is suspended, and its result then never counts.
+data Turn { recovery: Int, position: Size, is_abandoned: Bool = false }
 
 pub fn Scheduler.new() -> Scheduler uses tasks {
   Scheduler { roster: Roster.new(), line: Line.new(), recovery_changed: Notify.new() }
@@ -89,7 +95,6 @@ internal fn Scheduler.begin_recovery(edit self) -> Int uses tasks {
 
   recovery = @roster.begin_recovery()
   @unfinished.add(recovery)
-  @uncanceled.add(recovery)
   wake(@recovery_changed)
   @wake_next()
   recovery
@@ -102,16 +107,25 @@ internal fn Scheduler.end_recovery(edit self, recovery: Int) uses tasks {
   }
 
   @unfinished.swap_remove(recovery)
+  @discard_turn(recovery)
   @note_canceled(recovery)
-}
-
-internal fn Scheduler.note_canceled(edit self, recovery: Int) uses tasks {
-  @uncanceled.swap_remove(recovery)
   wake(@recovery_changed)
 }
 
+internal fn Scheduler.note_cancelable(edit self, recovery: Int) { @uncanceled.add(recovery) }
+
+internal fn Scheduler.note_canceled(edit self, recovery: Int) uses tasks {
+  @uncanceled.swap_remove(recovery)
+  @wake_next()
+}
+
+// Work that must stop is canceled by another task, which may not have run yet.
 internal fn Scheduler.is_cancel_pending(self) -> Bool {
-  @uncanceled.any(recovery => @is_superseded(recovery))
+  @uncanceled.any(recovery => @must_stop(recovery))
+}
+
+internal fn Scheduler.must_stop(self, recovery: Int) -> Bool {
+  recovery != @roster.recoveries or @is_abandoned(recovery)
 }
 
 internal fn Scheduler.recovery_changes(self) -> Notify { @recovery_changed }
@@ -140,6 +154,13 @@ internal fn Scheduler.suspend(edit self, root: Size) uses tasks {
   }
 
   @roster.suspend(root)
+
+  // A running handler's device was due, and only stops being so if it's in the branch.
+  if edit @turn is some(turn) and not @roster.is_due(turn.position) {
+    turn.is_abandoned = true
+    wake(@recovery_changed)
+  }
+
   @wake_next()
 }
 
@@ -149,10 +170,22 @@ internal fn Scheduler.state(self, position: Size) -> DeviceState {
   @roster.state(position)
 }
 
-internal fn Scheduler.is_due(self, position: Size) -> Bool {
+// Returns whether the device's handler is to run, and notes that it's running if so.
+internal fn Scheduler.begin_turn(edit self, recovery: Int, position: Size) -> Bool {
   claim result == @roster.is_due(position)
+  claim @turn == if result { Turn { recovery, position } } else { old @turn }
 
-  @roster.is_due(position)
+  if not @roster.is_due(position) { return false }
+  @turn = Turn { recovery, position }
+  true
+}
+
+internal fn Scheduler.is_abandoned(self, recovery: Int) -> Bool {
+  @turn is some(turn) and turn.recovery == recovery and turn.is_abandoned
+}
+
+internal fn Scheduler.discard_turn(edit self, recovery: Int) {
+  if @turn?.recovery == recovery { @turn = none }
 }
 
 internal fn Scheduler.record(edit self, recovery: Int, position: Size, take failure: PauseReason?)
@@ -164,6 +197,7 @@ internal fn Scheduler.record(edit self, recovery: Int, position: Size, take fail
     identical(@roster, old @roster)
   }
 
+  @discard_turn(recovery)
   @roster.record(recovery, position, failure)
   @wake_next()
 }
@@ -260,9 +294,14 @@ fn wait_for_bus(purpose: Purpose) -> Place? {
   place = Place { ticket }
   Traffic.join(ticket, purpose)
 
-  // A canceled caller doesn't take the bus, which would use up its kind's turn.
-  is_turn = ticket.wait_until(() => not tasks.is_canceled() and Traffic.try_start(ticket))
+  is_turn = ticket.wait_until(() => may_take_bus(purpose) and Traffic.try_start(ticket))
   if is_turn { place } else { none }
+}
+
+// A canceled caller doesn't take the bus, which would use up its kind's turn. Nor does a handler
+// whose cancel is on its way. One that shields itself is woken again once that has come.
+fn may_take_bus(purpose: Purpose) -> Bool {
+  not tasks.is_canceled() and not (purpose is :recovery and Traffic.is_cancel_pending())
 }
 
 // Whether the caller is already canceled or out of time. Only then does this count as a wait, so
@@ -304,18 +343,11 @@ fn cancel_on_recovery<R, E>(work: fn() -> R fails E) -> R fails E {
   })
 }
 
-// Calls `work`, and cancels its waits if a newer recovery starts.
-fn cancel_if_superseded<R, E>(recovery: Int, work: fn() -> R fails E) -> R fails E {
+// Calls `work`, and cancels its waits if a newer recovery starts or its handler is abandoned.
+fn cancel_if_stopped<R, E>(recovery: Int, work: fn() -> R fails E) -> R fails E {
+  Traffic.note_cancelable(recovery)
   tasks.cancel_when(work, () => {
-    _ = Traffic.recovery_changes().wait_until(() => Traffic.is_superseded(recovery))
+    _ = Traffic.recovery_changes().wait_until(() => Traffic.must_stop(recovery))
     Traffic.note_canceled(recovery)
   })
-}
-
-// A superseded recovery is canceled by another task, which may not have run yet. This waits for it,
-// and returns whether the caller is then canceled. A handler that shields itself isn't.
-fn is_about_to_be_canceled() -> Bool {
-  if not Traffic.is_cancel_pending() { return false }
-  _ = Traffic.recovery_changes().wait_until(() => not Traffic.is_cancel_pending())
-  tasks.is_canceled()
 }

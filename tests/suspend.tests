@@ -1,9 +1,10 @@
 // Taking a device out of service.
 
-import reinit { Bus, Report, supervise }
+import reinit { Bus, DeviceState, Report, supervise }
 import tasks
 import ./greenhouse {
-  HandlerCalls, Handlers, at, back_to_back, behind_mux, register_greenhouse, sleep_until, suspended,
+  HandlerCalls, Handlers, all_four, at, back_to_back, behind_mux, register_greenhouse, sleep_until,
+  suspended,
 }
 import ./rig { configure, register_rig }
 import ./timed_bus { Slot, Slots, TimedBus, Timeline }
@@ -82,6 +83,101 @@ test "suspending the device whose transfer is about to go lets the next one go" 
   }
 
   expect Timeline.all() == back_to_back(0, ["V1", "V2"])
+}
+
+test "suspending a device whose handler hangs lets the later devices resume" {
+  report = Report { resumed: ["mux", "fan", "valve"], paused: [suspended("thermometer")] }
+  with Bus = TimedBus {} {
+    supervise(supervisor => {
+      house = register_greenhouse(edit supervisor, :hangs)
+      _ = tasks.all(
+        () => { expect at(0, () => supervisor.recover()) == (report, 220) },
+        () => {
+          sleep_until(100)
+          waiting = DeviceState.paused(:not_set_up)
+          expect house.states(supervisor) == [:ready, waiting, waiting, waiting]
+          sleep_until(200)
+          supervisor.suspend(house.thermometer)
+        },
+      )
+
+      expect at(300, () => supervisor.recover()) == (report, 380)
+    })
+  }
+
+  expect Handlers.called() == all_four + ["mux", "fan", "valve"]
+}
+
+test "suspending a multiplexer cuts off a handler behind it, and the recovery goes on" {
+  with Bus = TimedBus {} {
+    supervise(supervisor => {
+      house = register_greenhouse(edit supervisor)
+      _ = tasks.all(
+        () => { expect at(0, () => supervisor.recover()) == (only_valve, 75) },
+        () => at(65, () => supervisor.suspend(house.mux)),
+      )
+    })
+  }
+
+  expect Handlers.called() == ["mux", "thermometer", "valve"]
+  expect Timeline.all()
+    == back_to_back(0, ["reset", "mux"])
+      + [Slot { label: "thermometer", from: 60, to: 65 }]
+      + back_to_back(65, ["valve"])
+}
+
+test "a suspension doesn't disturb a handler outside its branch" {
+  with Bus = TimedBus {} {
+    supervise(supervisor => {
+      house = register_greenhouse(edit supervisor)
+      report = Report { resumed: ["mux", "thermometer"], paused: ["fan", "valve"].map(suspended) }
+      _ = tasks.all(
+        () => { expect at(0, () => supervisor.recover()) == (report, 70) },
+        () => at(55, () => supervisor.suspend(house.fan)),
+        () => at(65, () => supervisor.suspend(house.valve)),
+      )
+    })
+  }
+
+  expect Timeline.all() == back_to_back(0, ["reset", "mux", "thermometer"])
+}
+
+test "a recovery waits for a suspended handler that won't be canceled, and ignores its success" {
+  with Bus = TimedBus {} {
+    supervise(supervisor => {
+      house = register_greenhouse(edit supervisor, :shielded)
+      _ = tasks.all(
+        () => {
+          expect at(0, () => supervisor.recover()) == (only_valve, 180)
+        },
+        () => at(65, () => supervisor.suspend(house.mux)),
+      )
+    })
+  }
+
+  expect Timeline.all()
+    == back_to_back(0, ["reset", "mux"]) + back_to_back(160, ["thermometer", "valve"])
+}
+
+test "in any order of tasks, a suspended handler's waiting request isn't sent" {
+  with Bus = TimedBus {} {
+    supervise(supervisor => {
+      house = register_greenhouse(edit supervisor)
+      _ = simulate(
+        only: [],
+        () => tasks.all(
+          () => supervisor.recover(),
+          () => {
+            // The thermometer's setup waits for this transfer, and is woken as it ends.
+            _ = at(1, () => supervisor.transfer(house.mux, "M1"))
+            supervisor.suspend(house.thermometer)
+          },
+        ),
+      )
+    })
+  }
+
+  expect Timeline.all() == back_to_back(0, ["reset", "mux", "M1", "fan", "valve"])
 }
 
 test "a device that's registered behind a suspended one is paused, even before any recovery" {

@@ -235,3 +235,20 @@ test "a reset counts as a handler's transfer, so the backlog goes next" {
   expect Timeline.all().map(slot => slot.label)
     == ["reset", "V1", "S1", "V2", "S2", "V3", "S3"] + numbered("V", 4, 100)
 }
+
+test "a device that resumes after a quiet spell doesn't get in ahead of the next handler" {
+  with Bus = TimedBus {} {
+    supervise(supervisor => {
+      valve = register_valve(edit supervisor)
+      heater = supervisor.register("heater", _ => { _ = tasks.sleep(35ms) })
+      _ = supervisor.register("sensor", link => { _ = link.transfer("S1") })
+      _ = tasks.all(
+        () => supervisor.recover(),
+        () => transfer_at(1ms, supervisor, valve, "V1"),
+        () => transfer_at(2ms, supervisor, heater, "H1"),
+      )
+    })
+  }
+
+  expect Timeline.all().map(slot => slot.label) == ["reset", "setup", "V1", "S1", "H1"]
+}
