@@ -1,4 +1,5 @@
-// The ways that a transfer can fail, and the reasons that a device can stay paused.
+// The ways that a transfer can fail, the reasons that a device can stay paused, and what can stop
+// the handlers from being run.
 
 pub type TransferError =
   | no_answer    // The device didn't respond.
@@ -22,7 +23,7 @@ pub type PauseReason =
   | handler_failed(Text)            // Its handler gave up, for this reason.
   | behind(Text)                    // Its multiplexer, which has this name, is paused.
   | suspended                       // It has been taken out of service.
-  | not_set_up                      // It's waiting for a recovery to run its handler.
+  | not_set_up                      // It's waiting for a recovery or a restore to run its handler.
 
 pub PauseReason is Shown {
   fn text(self) -> Text {
@@ -32,6 +33,19 @@ pub PauseReason is Shown {
       :behind(mux) => "it's behind {mux}, which is paused"
       :suspended => "it's suspended"
       :not_set_up => "it hasn't been set up"
+    }
+  }
+}
+
+pub type Interruption =
+  | superseded  // A recovery has started since, and takes over.
+  | canceled    // Its caller was canceled or ran out of time.
+
+pub Interruption is Shown {
+  fn text(self) -> Text {
+    match self {
+      :superseded => "a recovery has taken over"
+      :canceled => "its caller gave up"
     }
   }
 }

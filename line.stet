@@ -5,7 +5,7 @@ import tasks { Notify }
 import ./roster { Roster }
 
 internal type Purpose =
-  | recovery        // A reset, or a handler's own transfer.
+  | recovery        // A reset, or a handler's own transfer in a recovery or a restore.
   | transfer(Size)  // A queued transfer, to the device at this position.
 
 // The ticket identifies the request, and is what its task waits on.

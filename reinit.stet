@@ -7,12 +7,13 @@ part scheduler
 
 import runs
 import tasks { Notify }
-import ./failures
+import ./failures { Interruption }
 import ./line { Line, Purpose, Request }
 import ./roster { Entry, Roster, is_in_branch }
 
 pub type TransferError = failures.TransferError
 pub type PauseReason = failures.PauseReason
+pub type RestoreError = Interruption
 pub type DeviceState = roster.DeviceState
 
 // The hardware, which the daemon provides in its own protocol. It gets one call at a time, and sets
@@ -35,9 +36,15 @@ claim never uses Bus.transfer except [Supervisor.transfer, Link.transfer]
 claim never uses Bus.reset except [Supervisor.run_recovery]
 claim never uses Supervisor.run_recovery except [Supervisor.recover]
 
-// Only a recovery runs a handler, or resumes a device.
-claim never uses Supervisor.call_handler except [Supervisor.run_recovery]
-claim never uses Traffic.record except [Supervisor.run_recovery]
+// Only a device's turn in a recovery or a restore runs its handler, or resumes it.
+claim never uses Supervisor.call_handler except [Supervisor.give_turn]
+claim never uses Traffic.record except [Supervisor.give_turn]
+claim never uses Supervisor.give_turn except [Supervisor.give_turns]
+claim never uses Supervisor.give_turns except [Supervisor.run_recovery, Supervisor.restore]
+
+// Only the daemon suspends a device, or lifts a suspension.
+claim never uses Traffic.suspend except [Supervisor.suspend]
+claim never uses Traffic.begin_restore except [Supervisor.restore]
 
 // What the tasks that use one bus share. Provide it with a new Scheduler, around `supervise`.
 pub shared port Traffic = Scheduler
@@ -67,7 +74,8 @@ pub unique type Supervisor { id: SupervisorId, drivers: List<Driver> }
 
 type Driver { device: Device, handler: Handler }
 
-// How a recovery ended. Each device's name is in one of the lists, which are in the run order.
+// How a recovery or a restore ended. Each device that it covered is in one of the lists, which are
+// in the run order. The resumed ones are those that are ready, even if they already were.
 pub data Report { resumed: List<Text>, paused: List<Paused> }
 pub data Paused { name: Text, reason: PauseReason }
 
@@ -77,7 +85,7 @@ pub DuplicateName is Shown {
   fn text(self) -> Text { "a device called {@name} is already registered" }
 }
 
-// Why a recovery didn't finish. The devices that it hadn't resumed stay paused until the next one.
+// Why a recovery didn't finish. The devices that it hadn't resumed stay paused.
 pub type RecoveryError =
   | reset_failed
   | superseded  // Another recovery has started, and takes over.
@@ -105,7 +113,7 @@ pub fn supervise<R: Owned, E>(work: scope fn(edit Supervisor) -> R fails E) -> R
 }
 
 // Registers a device, and the handler that sets it up after each reset. `behind` is its parent
-// multiplexer. The handler isn't called until the next recovery.
+// multiplexer. The handler isn't called until a recovery or a restore.
 pub fn Supervisor.register(
   edit self,
   name: Str,
@@ -149,8 +157,8 @@ fn Supervisor.has(self, device: Device) -> Bool {
 }
 
 // Sends a request to a device, and returns its reply. It waits in the queue while the bus is busy
-// or the device is paused, which may be until a later recovery, so give it a deadline if the
-// request would go stale.
+// or the device is paused, which may be until a later recovery or restore, so give it a deadline if
+// the request would go stale.
 pub fn Supervisor.transfer(self, device: Device, request: [u8]) -> List<u8> fails TransferError
     uses Bus, Traffic, tasks {
   require @has(device), "the device is another Supervisor's"
@@ -200,19 +208,19 @@ pub fn Supervisor.suspend(self, device: Device) uses Traffic, tasks {
 // Pauses every device, resets the bus, and runs the handlers one at a time, in the order that they
 // were registered. A handler that fails doesn't fail the recovery, but shows in the report.
 //
-// It may be called at any time. Whatever has the bus is canceled, and so is an earlier recovery,
-// which fails with `:superseded`.
+// It may be called at any time. Whatever has the bus is canceled, and so are an earlier recovery
+// and every restore, which fail with `:superseded`.
 pub fn Supervisor.recover(self) -> Report fails RecoveryError uses Bus, Traffic, tasks {
   // It starts one recovery, which pauses the devices before the reset, and always counts as ended.
   claim Traffic.begin_recovery.calls.size <= 1 except [self]
   claim Supervisor.run_recovery.calls.size <= 1 except [self]
-  claim before Supervisor.run_recovery(recovery: started) {
-    Traffic.begin_recovery returned started and Traffic.end_recovery never called
+  claim before Supervisor.run_recovery(job: started) {
+    Traffic.begin_recovery returned started and Traffic.end_job never called
   } except [self]
 
-  claim after Traffic.begin_recovery returned started {
-    Traffic.end_recovery(started) called
-  } except [self]
+  claim after Traffic.begin_recovery returned started { Traffic.end_job(started) called } except [
+    self,
+  ]
 
   claim if succeeds { Supervisor.run_recovery returned result } except [self]
 
@@ -221,71 +229,117 @@ pub fn Supervisor.recover(self) -> Report fails RecoveryError uses Bus, Traffic,
   // A caller that can't finish a recovery mustn't pause the devices or supersede one that can.
   if has_given_up() { fail :canceled }
 
-  recovery = RecoveryInProgress { number: Traffic.begin_recovery() }
-  @run_recovery(recovery.number)
+  recovery = JobInProgress { job: Traffic.begin_recovery() }
+  @run_recovery(recovery.job)
 }
 
-fn Supervisor.run_recovery(self, recovery: Int) -> Report fails RecoveryError {
-  // The bus is reset once, after every earlier recovery has ended, so nothing wipes a device again.
+fn Supervisor.run_recovery(self, job: Job) -> Report fails RecoveryError {
+  // The bus is reset once, after every earlier job has ended, so nothing wipes a device again.
   claim before Bus.reset {
-    Bus.reset never called and Traffic.is_alone(recovery) returned true
+    Bus.reset never called and Traffic.may_run(job) returned true
   } except [self]
 
   // After the reset, every device gets its turn, in the order of registration.
-  claim before Supervisor.give_turns(_, number, positions) {
+  claim before Supervisor.give_turns(_, running, positions) {
     Bus.reset returned :done
       and Supervisor.give_turns never called
-      and number == recovery
+      and running == job
       and positions == range_list(0, @drivers.size)
   } except [self]
 
   claim if succeeds { Supervisor.give_turns returned result } except [self]
 
-  // It counts as unfinished throughout, so a later recovery waits for its handlers in turn.
-  claim Traffic.end_recovery never called except [self]
+  // It counts as unfinished throughout, so a later job waits for its handlers in turn.
+  claim Traffic.end_job never called except [self]
 
   // It gives up only for the reason that it names, and never because a handler failed.
   claim if fails :reset_failed { reset_bus returned false } except [self]
-  claim if fails :superseded { Traffic.is_superseded(recovery) returned true } except [self]
+  claim if fails :superseded { Traffic.is_superseded(job.recovery) returned true } except [self]
   claim if fails :canceled {
-    interruption returned some(:canceled) or wait_for_earlier_recoveries returned false
+    interruption returned some(:canceled) or wait_for_earlier_jobs returned false
   } except [self]
 
-  cancel_if_stopped(recovery, () => {
-    // An earlier recovery's handler could otherwise write to its device after this reset.
-    if not wait_for_earlier_recoveries(recovery) { fail interruption(recovery) else :canceled }
-    if not reset_bus() { fail interruption(recovery) else :reset_failed }
+  cancel_if_stopped(job, () => {
+    // An earlier job's handler could otherwise write to its device after this reset.
+    if not wait_for_earlier_jobs(job) { fail recovery_error(interruption(job) else :canceled) }
+    if not reset_bus() {
+      fail interruption(job).map(recovery_error) else :reset_failed
+    }
   })
 
-  @give_turns(recovery, List.filled_by(@drivers.size, position => Size(position)))
+  everything = List.filled_by(@drivers.size, position => Size(position))
+  @give_turns(job, everything) catch e { fail recovery_error(e) }
 }
 
-// Gives each of these devices one turn, in order, and then reports.
-fn Supervisor.give_turns(self, recovery: Int, positions: [Size]) -> Report fails RecoveryError {
+table recovery_error(interruption: Interruption) -> RecoveryError {
+  :superseded => :superseded
+  :canceled   => :canceled
+}
+
+// Lifts a device's own suspension, and sets up whatever is paused in its branch, without a reset.
+// It first waits for any recovery and for earlier restores. The report is on that branch alone.
+//
+// It may be called at any time. If it fails, the suspension stays lifted and the devices that
+// resumed stay ready.
+pub fn Supervisor.restore(self, device: Device) -> Report fails RestoreError uses Traffic, tasks {
+  require @has(device), "the device is another Supervisor's"
+
+  // It lifts this device's suspension and no other's, and always counts as ended.
+  claim Traffic.begin_restore.calls.size <= 1 except [self]
+  claim before Traffic.begin_restore(root) { root == device.position } except [self]
+  claim after Traffic.begin_restore returned started { Traffic.end_job(started) called } except [
+    self,
+  ]
+
+  // It gives turns to that branch alone, after every earlier job has ended and before it ends.
+  claim before Supervisor.give_turns(_, running, positions) {
+    Traffic.begin_restore returned running
+      and Traffic.may_run(running) returned true
+      and Traffic.end_job never called
+      and Supervisor.give_turns never called
+      and Traffic.branch(device.position) returned positions
+  } except [self]
+
+  claim if succeeds { Supervisor.give_turns returned result } except [self]
+
+  check_scheduler(@id)
+  if has_given_up() { fail :canceled }
+
+  restore = JobInProgress { job: Traffic.begin_restore(device.position) }
+  job = restore.job
+  cancel_if_stopped(job, () => {
+    if not wait_for_earlier_jobs(job) { fail interruption(job) else :canceled }
+  })
+
+  @give_turns(job, Traffic.branch(device.position))
+}
+
+// Gives each of these devices one turn, in order, and then reports on them.
+fn Supervisor.give_turns(self, job: Job, positions: [Size]) -> Report fails Interruption {
   claim if succeeds {
     Traffic.begin_turn.calls.map(call => call.args.position) == positions
   } except [self]
 
-  // The report is taken after the last turn, and is this recovery's.
-  claim if succeeds { Traffic.report returned result } except [self]
+  // The report is taken after the last turn, and before any newer recovery.
+  claim if succeeds { Traffic.report(positions) returned result } except [self]
   claim before Traffic.report {
     Traffic.begin_turn.calls.size == positions.size
-      and last Traffic.is_superseded(recovery) returned false
+      and last Traffic.is_superseded(job.recovery) returned false
   } except [self]
 
   // A cancel can't be taken back, so an abandoned handler ends one pass of this loop. The turns
   // don't get a pass each, since that would let a queued transfer in ahead of the next handler.
   var done = 0
   loop {
-    finished = cancel_if_stopped(recovery, () => {
+    finished = cancel_if_stopped(job, () => {
       while done < positions.size {
-        was_abandoned = @give_turn(recovery, positions[done])
+        was_abandoned = @give_turn(job, positions[done])
         done += 1
         if was_abandoned { return none }
       }
 
-      if interruption(recovery) is some(error) { fail error }
-      some(Traffic.report())
+      if interruption(job) is some(error) { fail error }
+      some(Traffic.report(positions))
     })
 
     if finished is some(report) { return report }
@@ -293,57 +347,56 @@ fn Supervisor.give_turns(self, recovery: Int, positions: [Size]) -> Report fails
 }
 
 // Runs a device's handler if it's due. Returns whether a suspension abandoned the handler.
-fn Supervisor.give_turn(self, recovery: Int, position: Size) -> Bool fails RecoveryError {
-  // The handler runs once if the device is due, and only while this is the latest recovery.
+fn Supervisor.give_turn(self, job: Job, position: Size) -> Bool fails Interruption {
+  // The handler runs once if the device is due, and only while no recovery has taken over.
   claim before Supervisor.run_handler(position: due) {
     due == position
       and Supervisor.run_handler never called
-      and last Traffic.begin_turn(recovery, position) returned true
-      and last Traffic.is_superseded(recovery) returned false
+      and last Traffic.begin_turn(job, position) returned true
+      and last Traffic.is_superseded(job.recovery) returned false
   } except [self]
 
   claim if succeeds {
-    Supervisor.run_handler called or Traffic.begin_turn(recovery, position) returned false
+    Supervisor.run_handler called or Traffic.begin_turn(job, position) returned false
   } except [self]
 
   // What's recorded is the result of the device's own handler.
-  claim before Traffic.record(number, due, failure) {
-    number == recovery and due == position and Supervisor.run_handler returned failure
+  claim before Traffic.record(running, due, failure) {
+    running == job and due == position and Supervisor.run_handler returned failure
   } except [self]
 
   // The result counts exactly when there was still no reason to stop once the handler had ended.
   claim before Traffic.record {
     after Supervisor.run_handler returned _ {
-      last Traffic.is_abandoned(recovery) returned false
-        and last interruption(recovery) returned none
+      last Traffic.is_abandoned(job) returned false and last interruption(job) returned none
     }
   } except [self]
 
   claim if succeeds {
     Supervisor.run_handler never called
       or Traffic.record called
-      or Traffic.is_abandoned(recovery) returned true
+      or Traffic.is_abandoned(job) returned true
   } except [self]
 
-  if interruption(recovery) is some(error) { fail error }
-  if not Traffic.begin_turn(recovery, position) { return false }
+  if interruption(job) is some(error) { fail error }
+  if not Traffic.begin_turn(job, position) { return false }
   failure = @run_handler(position)
 
   // This comes first, since the suspension's cancel would pass for the caller's.
-  if Traffic.is_abandoned(recovery) {
-    Traffic.discard_turn(recovery)
+  if Traffic.is_abandoned(job) {
+    Traffic.discard_turn(job)
     return true
   }
 
   // A cancel cuts a handler's waits short, so it may have returned before its device was ready.
-  if interruption(recovery) is some(error) { fail error }
-  Traffic.record(recovery, position, failure)
+  if interruption(job) is some(error) { fail error }
+  Traffic.record(job, position, failure)
   false
 }
 
-// Says why a recovery has to stop, if it does.
-fn interruption(recovery: Int) -> RecoveryError? {
-  if Traffic.is_superseded(recovery) { return :superseded }
+// Says why a job has to stop, if it does.
+fn interruption(job: Job) -> Interruption? {
+  if Traffic.is_superseded(job.recovery) { return :superseded }
   if tasks.is_canceled() { :canceled } else { none }
 }
 

@@ -180,11 +180,25 @@ pub fn Roster.suspend(edit self, root: Size) {
   @suspended[root] = true
 }
 
-// Takes the result of a device's handler in a recovery. `failure` is none if it succeeded.
+// Lifts a device's own suspension, which resumes nothing.
+pub fn Roster.lift(edit self, position: Size) {
+  require position < @devices.size
+
+  claim every at, is_suspended in @suspended {
+    is_suspended == (at != position and old @suspended[at])
+  }
+
+  claim @devices == old @devices and @recoveries == old @recoveries and @outcomes == old @outcomes
+
+  @suspended[position] = false
+}
+
+// Takes the result of a device's handler, which began when `recovery` was the latest. `failure` is
+// none if it succeeded.
 pub fn Roster.record(edit self, recovery: Int, position: Size, take failure: PauseReason?) {
   require recovery != @recoveries or (position < @devices.size and @is_due(position))
 
-  // A recovery that has been superseded changes nothing.
+  // A result from before the latest recovery changes nothing.
   claim if recovery != @recoveries { identical(self, old self) }
 
   // The device resumes exactly when its handler succeeded, and no other is affected.

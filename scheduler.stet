@@ -9,16 +9,19 @@ pub port type Scheduler {
   // The Supervisor that uses this Scheduler, once there is one.
   owner: SupervisorId? = none,
 
-  // The recoveries whose calls haven't ended. One that's superseded is here until it has stopped.
-  unfinished: Set<Int> = Set(),
+  // How many restores have been called.
+  restores: Int = 0,
+
+  // The jobs whose calls haven't ended, oldest first. One that's superseded is here until it stops.
+  unfinished: List<Job> = [],
 
   // Those whose work can be canceled, and hasn't been. One that must stop is here until it notices.
-  uncanceled: Set<Int> = Set(),
+  uncanceled: Set<Job> = Set(),
 
   // The handler that's running, if there is one.
   turn: Turn? = none,
 
-  // This is woken whenever a recovery begins or ends, or a handler is abandoned.
+  // This is woken whenever a recovery begins, a job ends or a handler is abandoned.
   recovery_changed: Notify,
 }
   // Only a recovery or a suspension pauses a device, and only a handler's result resumes one.
@@ -27,7 +30,9 @@ pub port type Scheduler {
   }
 
   claim every method except [begin_recovery] { @roster.recoveries == old @roster.recoveries }
-  claim every method except [add, suspend] { @roster.suspended == old @roster.suspended }
+  claim every method except [add, suspend, begin_restore] {
+    @roster.suspended == old @roster.suspended
+  }
 
   // None of that loses a device or a queued request.
   claim every method except [add] { @roster.devices == old @roster.devices }
@@ -36,9 +41,14 @@ pub port type Scheduler {
   // Only a request that gets the bus takes a turn.
   claim every method except [try_start] { @line.was_recovery_last == old @line.was_recovery_last }
 
-  // A recovery that's still running is never forgotten, or the next would reset the bus under it.
-  claim every method except [begin_recovery, end_recovery] {
-    identical(@unfinished, old @unfinished)
+  // A job that's still running is never forgotten, or the next would start under it.
+  claim every method except [begin_recovery, begin_restore, end_job] {
+    @unfinished == old @unfinished
+  }
+
+  // No job can be mistaken for a later one.
+  claim every job in @unfinished {
+    job.recovery <= @roster.recoveries and job.restore <= @restores
   }
 
   // Whichever change puts a ticket first wakes its task, or the bus would sit idle. A task that
@@ -49,8 +59,12 @@ pub port type Scheduler {
     }
   }
 
+// A recovery or a restore, known by how many of each had begun once it had. Jobs run one at a time,
+// in the order of their calls, and a recovery supersedes all that came before it.
+internal data Job { recovery: Int, restore: Int }
+
 // A handler is abandoned when its branch is suspended, and its result then never counts.
-data Turn { recovery: Int, position: Size, is_abandoned: Bool = false }
+data Turn { job: Job, position: Size, is_abandoned: Bool = false }
 
 pub fn Scheduler.new() -> Scheduler uses tasks {
   Scheduler { roster: Roster.new(), line: Line.new(), recovery_changed: Notify.new() }
@@ -84,48 +98,58 @@ internal fn Scheduler.add(edit self, name: Str, mux: Size?) {
   @roster.add(Entry { name, mux })
 }
 
-internal fn Scheduler.begin_recovery(edit self) -> Int uses tasks {
+internal fn Scheduler.begin_recovery(edit self) -> Job uses tasks {
   // Every device is paused, and the tasks that this makes obsolete are told.
-  claim result == @roster.recoveries and result == old @roster.recoveries + 1
+  claim result.recovery == @roster.recoveries and result.recovery == old @roster.recoveries + 1
   claim every position: Size { not @roster.is_ready(position) }
   claim wake(@recovery_changed) called
-  claim every each: Int {
-    @unfinished.has(each) == (each == result or (old @unfinished).has(each))
-  }
+  claim @unfinished == old @unfinished + [result] and not (old @unfinished).has(result)
 
-  recovery = @roster.begin_recovery()
-  @unfinished.add(recovery)
+  job = Job { recovery: @roster.begin_recovery(), restore: @restores }
+  @unfinished.push(job)
   wake(@recovery_changed)
   @wake_next()
-  recovery
+  job
 }
 
-internal fn Scheduler.end_recovery(edit self, recovery: Int) uses tasks {
-  claim wake(@recovery_changed) called
-  claim every each: Int {
-    @unfinished.has(each) == (each != recovery and (old @unfinished).has(each))
+internal fn Scheduler.begin_restore(edit self, root: Size) -> Job {
+  // It lifts one suspension, and waits behind every job that hasn't ended.
+  claim every at, is_suspended in @roster.suspended {
+    is_suspended == (at != root and old @roster.suspended[at])
   }
 
-  @unfinished.swap_remove(recovery)
-  @discard_turn(recovery)
-  @note_canceled(recovery)
+  claim result.recovery == @roster.recoveries
+  claim @unfinished == old @unfinished + [result] and not (old @unfinished).has(result)
+
+  @roster.lift(root)
+  @restores += 1
+  job = Job { recovery: @roster.recoveries, restore: @restores }
+  @unfinished.push(job)
+  job
+}
+
+internal fn Scheduler.end_job(edit self, job: Job) uses tasks {
+  claim wake(@recovery_changed) called
+  claim @unfinished == (old @unfinished).filter(each => each != job)
+
+  @unfinished.retain(each => each != job)
+  @discard_turn(job)
+  @note_canceled(job)
   wake(@recovery_changed)
 }
 
-internal fn Scheduler.note_cancelable(edit self, recovery: Int) { @uncanceled.add(recovery) }
+internal fn Scheduler.note_cancelable(edit self, job: Job) { @uncanceled.add(job) }
 
-internal fn Scheduler.note_canceled(edit self, recovery: Int) uses tasks {
-  @uncanceled.swap_remove(recovery)
+internal fn Scheduler.note_canceled(edit self, job: Job) uses tasks {
+  @uncanceled.swap_remove(job)
   @wake_next()
 }
 
 // Work that must stop is canceled by another task, which may not have run yet.
-internal fn Scheduler.is_cancel_pending(self) -> Bool {
-  @uncanceled.any(recovery => @must_stop(recovery))
-}
+internal fn Scheduler.is_cancel_pending(self) -> Bool { @uncanceled.any(job => @must_stop(job)) }
 
-internal fn Scheduler.must_stop(self, recovery: Int) -> Bool {
-  recovery != @roster.recoveries or @is_abandoned(recovery)
+internal fn Scheduler.must_stop(self, job: Job) -> Bool {
+  job.recovery != @roster.recoveries or @is_abandoned(job)
 }
 
 internal fn Scheduler.recovery_changes(self) -> Notify { @recovery_changed }
@@ -137,10 +161,12 @@ internal fn Scheduler.is_superseded(self, recovery: Int) -> Bool {
   recovery != @roster.recoveries
 }
 
-internal fn Scheduler.is_alone(self, recovery: Int) -> Bool {
-  claim result == every other: Int { other == recovery or not @unfinished.has(other) }
+// Whether every earlier job has ended, and no recovery has taken over.
+internal fn Scheduler.may_run(self, job: Job) -> Bool {
+  claim result
+    == (@unfinished.size > 0 and @unfinished[0] == job and job.recovery == @roster.recoveries)
 
-  @unfinished.all(each => each == recovery)
+  @unfinished.first() == job and job.recovery == @roster.recoveries
 }
 
 internal fn Scheduler.latest_recovery(self) -> Int { @roster.recoveries }
@@ -170,41 +196,47 @@ internal fn Scheduler.state(self, position: Size) -> DeviceState {
   @roster.state(position)
 }
 
+internal fn Scheduler.branch(self, root: Size) -> List<Size> {
+  claim result
+    == range_list(0, @roster.devices.size).filter(at => is_in_branch(@roster.devices, at, root))
+
+  @roster.branch(root)
+}
+
 // Returns whether the device's handler is to run, and notes that it's running if so.
-internal fn Scheduler.begin_turn(edit self, recovery: Int, position: Size) -> Bool {
+internal fn Scheduler.begin_turn(edit self, job: Job, position: Size) -> Bool {
   claim result == @roster.is_due(position)
-  claim @turn == if result { Turn { recovery, position } } else { old @turn }
+  claim @turn == if result { Turn { job, position } } else { old @turn }
 
   if not @roster.is_due(position) { return false }
-  @turn = Turn { recovery, position }
+  @turn = Turn { job, position }
   true
 }
 
-internal fn Scheduler.is_abandoned(self, recovery: Int) -> Bool {
-  @turn is some(turn) and turn.recovery == recovery and turn.is_abandoned
+internal fn Scheduler.is_abandoned(self, job: Job) -> Bool {
+  @turn is some(turn) and turn.job == job and turn.is_abandoned
 }
 
-internal fn Scheduler.discard_turn(edit self, recovery: Int) {
-  if @turn?.recovery == recovery { @turn = none }
+internal fn Scheduler.discard_turn(edit self, job: Job) {
+  if @turn?.job == job { @turn = none }
 }
 
-internal fn Scheduler.record(edit self, recovery: Int, position: Size, take failure: PauseReason?)
+internal fn Scheduler.record(edit self, job: Job, position: Size, take failure: PauseReason?)
     uses tasks {
   // The device resumes unless its handler failed.
-  claim if recovery == @roster.recoveries {
+  claim if job.recovery == @roster.recoveries {
     @roster.has_recorded(old @roster, position, old failure)
   } else {
     identical(@roster, old @roster)
   }
 
-  @discard_turn(recovery)
-  @roster.record(recovery, position, failure)
+  @discard_turn(job)
+  @roster.record(job.recovery, position, failure)
   @wake_next()
 }
 
-internal fn Scheduler.report(self) -> Report {
-  // Each device is listed once, and as resumed only if it's ready.
-  spec positions = range_list(0, @roster.devices.size)
+internal fn Scheduler.report(self, positions: [Size]) -> Report {
+  // Each of these devices is listed once, and as resumed only if it's ready.
   spec held = positions.filter(at => not @roster.is_ready(at))
   claim result.resumed
     == positions.filter(at => @roster.is_ready(at)).map(at => @roster.devices[at].name)
@@ -215,10 +247,11 @@ internal fn Scheduler.report(self) -> Report {
     == held.map(at => @roster.state(at))
 
   var report = Report { resumed: [], paused: [] }
-  for position, device in @roster.devices {
+  for position in positions {
+    name = @roster.devices[position].name
     match @roster.state(position) {
-      :ready => report.resumed.push(device.name)
-      :paused(reason) => report.paused.push(Paused { name: device.name, reason })
+      :ready => report.resumed.push(name)
+      :paused(reason) => report.paused.push(Paused { name, reason })
     }
   }
 
@@ -327,12 +360,12 @@ spec fn has_left_line() -> Bool {
   after Traffic.join(ticket, _) returned _ { Traffic.leave(ticket) called }
 }
 
-// Counts a recovery as unfinished until it's dropped, however its task ends.
-unique type RecoveryInProgress { number: Int } cleanup Traffic.end_recovery(number)
+// Counts a job as unfinished until it's dropped, however its task ends.
+unique type JobInProgress { job: Job } cleanup Traffic.end_job(job)
 
 // Returns false if the caller is canceled or runs out of time first.
-fn wait_for_earlier_recoveries(recovery: Int) -> Bool {
-  Traffic.recovery_changes().wait_until(() => Traffic.is_alone(recovery))
+fn wait_for_earlier_jobs(job: Job) -> Bool {
+  Traffic.recovery_changes().wait_until(() => Traffic.may_run(job))
 }
 
 // Calls `work`, and cancels its waits if a recovery starts. A suspension leaves it to finish.
@@ -343,11 +376,11 @@ fn cancel_on_recovery<R, E>(work: fn() -> R fails E) -> R fails E {
   })
 }
 
-// Calls `work`, and cancels its waits if a newer recovery starts or its handler is abandoned.
-fn cancel_if_stopped<R, E>(recovery: Int, work: fn() -> R fails E) -> R fails E {
-  Traffic.note_cancelable(recovery)
+// Calls `work`, and cancels its waits if the job is superseded or its handler is abandoned.
+fn cancel_if_stopped<R, E>(job: Job, work: fn() -> R fails E) -> R fails E {
+  Traffic.note_cancelable(job)
   tasks.cancel_when(work, () => {
-    _ = Traffic.recovery_changes().wait_until(() => Traffic.must_stop(recovery))
-    Traffic.note_canceled(recovery)
+    _ = Traffic.recovery_changes().wait_until(() => Traffic.must_stop(job))
+    Traffic.note_canceled(job)
   })
 }

@@ -20,7 +20,7 @@ fn device_on_another_bus(name: Str) -> Device {
   }
 }
 
-type DeviceCall = transfer | state | suspend
+type DeviceCall = transfer | state | suspend | restore
 
 test "another bus's device is refused" {
   sim.allow_panics(1)
@@ -32,6 +32,7 @@ test "another bus's device is refused" {
       :transfer => _ = supervisor.transfer(stranger, [1])
       :state => _ = supervisor.state(stranger)
       :suspend => supervisor.suspend(stranger)
+      :restore => _ = supervisor.restore(stranger)
     }) fails tasks.StopReport { .. }
 
     expect Bus.events.is_empty() and supervisor.state(rig.outer) == :ready
@@ -47,7 +48,7 @@ test "another bus's multiplexer is refused" {
   })) fails tasks.StopReport { .. }
 }
 
-type Use = register | transfer | recover | handler | state | suspend
+type Use = register | transfer | recover | handler | state | suspend | restore
 
 test "a Supervisor can't be used with a Scheduler that doesn't know what's paused" {
   sim.allow_panics(1)
@@ -65,6 +66,7 @@ test "a Supervisor can't be used with a Scheduler that doesn't know what's pause
         :handler => _ = supervisor.recover()
         :state => with Traffic = Scheduler.new() { _ = supervisor.state(valve) }
         :suspend => with Traffic = Scheduler.new() { supervisor.suspend(valve) }
+        :restore => with Traffic = Scheduler.new() { _ = supervisor.restore(valve) }
       }
     })
   }) fails tasks.StopReport { .. }
