@@ -6,7 +6,7 @@ import tasks { Notify }
 
 with reinit
 
-type Call = transfer | recover | handler_transfer
+type Call = transfer | recover | restore | handler_transfer
 
 // A real loop would go on forever, but this one has to end if the test is to fail.
 const retries = 100_000
@@ -47,6 +47,7 @@ test "a canceled caller that keeps retrying doesn't stop other tasks, and change
     match call {
       :transfer => expect retry_lets_others_run(() => { _ = supervisor.transfer(valve, [1]) })
       :recover => expect retry_lets_others_run(() => { _ = supervisor.recover() })
+      :restore => expect retry_lets_others_run(() => { _ = supervisor.restore(valve) })
       :handler_transfer => _ = supervisor.recover()
     }
 
