@@ -1,6 +1,7 @@
 // A greenhouse daemon. Its bus jams, and after the reset the east multiplexer doesn't come back.
+// The daemon later brings it back without another reset.
 
-import reinit { Bus, Device, HandlerFailed, Link, Scheduler, Supervisor, Traffic }
+import reinit { Bus, Device, HandlerFailed, Link, Report, Scheduler, Supervisor, Traffic }
 import tasks
 
 const identify: List<u8> = [0x0f]
@@ -9,7 +10,7 @@ const measure: List<u8> = [0x30]
 const thermometer_id: List<u8> = [0xbc]
 
 // This stands in for the hardware. A real provider looks up the device's address by its name.
-shared type PretendBus { is_jammed: Bool = true }
+shared type PretendBus { is_jammed: Bool = true, is_east_mux_loose: Bool = true }
 
 PretendBus is Bus {
   fn reset(edit self) -> Bus.reset {
@@ -17,9 +18,9 @@ PretendBus is Bus {
     :done
   }
 
-  fn transfer(self, device: Str, request: [u8]) -> Bus.transfer {
+  fn transfer(edit self, device: Str, request: [u8]) -> Bus.transfer {
     if @is_jammed { return :line_held }
-    if device == "east mux" { return :no_answer }
+    if device == "east mux" and replace(edit @is_east_mux_loose, false) { return :no_answer }
     :replied(if request == identify { thermometer_id } else { [21] })
   }
 }
@@ -42,6 +43,22 @@ fn recover(supervisor: Supervisor) {
     return
   }
 
+  print_report(report)
+}
+
+// Sets up a multiplexer that's paused, and what's behind it, while the other devices carry on.
+fn bring_back(supervisor: Supervisor, mux: Device) {
+  :paused(reason) = supervisor.state(mux) else return
+  Console.print("restoring {mux.name}, since {reason}")
+  report = supervisor.restore(mux) catch e {
+    if e is not :superseded { Console.print("no restore: {e}") }
+    return
+  }
+
+  print_report(report)
+}
+
+fn print_report(report: Report) {
   for name in report.resumed { Console.print("{name} is back") }
   for device in report.paused { Console.print("{device.name} stays paused: {device.reason}") }
 }
@@ -63,9 +80,10 @@ fn poll(supervisor: Supervisor, thermometer: Device) {
 fn main() {
   with Bus = PretendBus {}, Traffic = Scheduler.new() {
     reinit.supervise(supervisor => {
-      var thermometers = List<Device>()
+      var muxes = List<Device>(), thermometers = List<Device>()
       for side in ["east", "west"] {
         mux = supervisor.register("{side} mux", set_up_mux)
+        muxes.push(mux)
         thermometers.push(
           supervisor.register("{side} thermometer", behind: mux, set_up_thermometer)
         )
@@ -75,6 +93,9 @@ fn main() {
       _ = tasks.map(thermometers, thermometer => {
         for _ in 0..2 { poll(supervisor, thermometer) }
       })
+
+      for mux in muxes { bring_back(supervisor, mux) }
+      for thermometer in thermometers { poll(supervisor, thermometer) }
     })
   }
 }

@@ -1,6 +1,6 @@
 import system { FakeLog, FakeStdout }
 
-test "the west side comes back, and the east side stays paused" {
+test "the west side comes back, and the east side stays paused until it's restored" {
   var stdout = FakeStdout.new()
   code = with Console = edit stdout, Log = FakeLog.new() { main() }
   expect code == 0
@@ -13,5 +13,10 @@ test "the west side comes back, and the east side stays paused" {
     "west thermometer: 21 °C",
     "west thermometer: 21 °C",
     "east thermometer: the transfer was withdrawn before it was sent",
+    "restoring east mux, since the device didn't answer",
+    "east mux is back",
+    "east thermometer is back",
+    "east thermometer: 21 °C",
+    "west thermometer: 21 °C",
   ]
 }

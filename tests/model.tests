@@ -4,7 +4,15 @@
 import reinit { DeviceState, PauseReason }
 
 pub shared port Model = Devices {
-  add, suspend, lift, begin_recovery, begin_handler, end_handler, abandoned_at, branch, states,
+  add,
+  suspend,
+  lift,
+  begin_recovery,
+  begin_handler,
+  end_handler,
+  abandoned_at,
+  branch,
+  states,
   states_at,
 }
 
