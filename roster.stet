@@ -69,6 +69,8 @@ pub fn Roster.add(edit self, take device: Entry) {
 
 // Whether a device is `root`, or is behind it through any number of multiplexers.
 pub spec fn is_in_branch(devices: [Entry], position: Size, root: Size) -> Bool {
+  decreases position
+
   if position == root { return true }
   mux = devices.get(position)?.mux else return false
   mux < position and is_in_branch(devices, mux, root)
@@ -82,6 +84,10 @@ pub fn Roster.branch(self, root: Size) -> List<Size> {
 
   var is_inside = List<Bool>(), branch = List<Size>()
   for position, device in @devices {
+    invariant is_inside.size == position
+    invariant every at, inside in is_inside { inside == is_in_branch(@devices, at, root) }
+    invariant branch == range_list(0, position).filter(at => is_in_branch(@devices, at, root))
+
     is_inside.push(position == root or (device.mux is some(mux) and is_inside[mux]))
     if is_inside[position] { branch.push(position) }
   }

@@ -87,7 +87,7 @@ fn check_scheduler(owner: SupervisorId) {
   if not Traffic.is_owned_by(owner) { panic("Traffic isn't this Supervisor's Scheduler") }
 }
 
-internal fn Scheduler.add(edit self, name: Str, mux: Size?) {
+internal fn Scheduler.add(edit self, name: Str, mux: Size?) uses tasks {
   claim @roster.devices == old @roster.devices + [Entry { name, mux }]
   claim @roster.suspended == old @roster.suspended + [false]
   claim @roster.outcomes[..old @roster.outcomes.size] == old @roster.outcomes
@@ -96,6 +96,7 @@ internal fn Scheduler.add(edit self, name: Str, mux: Size?) {
   claim if @roster.recoveries > 0 { not @roster.is_ready(old @roster.devices.size) }
 
   @roster.add(Entry { name, mux })
+  @wake_next()
 }
 
 internal fn Scheduler.begin_recovery(edit self) -> Job uses tasks {
