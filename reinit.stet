@@ -9,7 +9,7 @@ import runs
 import tasks { Notify }
 import ./failures { Interruption }
 import ./line { Line, Purpose, Request }
-import ./roster { Entry, Roster, is_in_branch }
+import ./roster { Entry, Roster, is_in_branch, suspension_covers_branch }
 
 pub type TransferError = failures.TransferError
 pub type PauseReason = failures.PauseReason
@@ -35,6 +35,7 @@ claim never uses Bus.transfer except [Supervisor.transfer, Link.transfer]
 // A reset anywhere else would wipe devices that are still taken to be ready.
 claim never uses Bus.reset except [Supervisor.run_recovery]
 claim never uses Supervisor.run_recovery except [Supervisor.recover]
+claim never uses Traffic.begin_recovery except [Supervisor.recover]
 
 // Only a device's turn in a recovery or a restore runs its handler, or resumes it.
 claim never uses Supervisor.call_handler except [Supervisor.give_turn]
@@ -302,6 +303,14 @@ pub fn Supervisor.restore(self, device: Device) -> Report fails RestoreError use
 
   claim if succeeds { Supervisor.give_turns returned result } except [self]
 
+  // It gives up only for the reason that it names, and never because a handler failed.
+  claim if fails :superseded { Traffic.is_superseded returned true } except [self]
+  claim if fails :canceled {
+    has_given_up returned true
+      or interruption returned some(:canceled)
+      or wait_for_earlier_jobs returned false
+  } except [self]
+
   check_scheduler(@id)
   if has_given_up() { fail :canceled }
 
@@ -316,6 +325,11 @@ pub fn Supervisor.restore(self, device: Device) -> Report fails RestoreError use
 
 // Gives each of these devices one turn, in order, and then reports on them.
 fn Supervisor.give_turns(self, job: Job, positions: [Size]) -> Report fails Interruption {
+  // No other device gets a turn, even if it stops early.
+  claim before Traffic.begin_turn(running, due) {
+    running == job and positions.get(Traffic.begin_turn.calls.size) == due
+  } except [self]
+
   claim if succeeds {
     Traffic.begin_turn.calls.map(call => call.args.position) == positions
   } except [self]

@@ -76,6 +76,23 @@ pub spec fn is_in_branch(devices: [Entry], position: Size, root: Size) -> Bool {
   mux < position and is_in_branch(devices, mux, root)
 }
 
+// Whether a device is in the branch of one that's suspended.
+pub spec fn Roster.is_out_of_service(self, position: Size) -> Bool {
+  any root, is_suspended in @suspended { is_suspended and is_in_branch(@devices, position, root) }
+}
+
+// A suspension reaches all the way down, though only each device's own multiplexer is looked at.
+pub proof fn suspension_covers_branch(roster: Roster, position: Size) {
+  require position < roster.devices.size
+  decreases position
+
+  claim if roster.is_out_of_service(position) {
+    not roster.is_ready(position) and not roster.is_due(position)
+  }
+
+  if roster.devices[position].mux is some(mux) { suspension_covers_branch(roster, mux) }
+}
+
 // A device's branch, in the run order.
 pub fn Roster.branch(self, root: Size) -> List<Size> {
   require root < @devices.size

@@ -46,6 +46,11 @@ pub port type Scheduler {
     @unfinished == old @unfinished
   }
 
+  // An abandoned handler stays so until its job has dealt with it, even if its device is restored.
+  claim every method except [begin_turn, discard_turn, record, end_job] {
+    if old @turn is some(was) and was.is_abandoned { @turn == was }
+  }
+
   // No job can be mistaken for a later one.
   claim every job in @unfinished {
     job.recovery <= @roster.recoveries and job.restore <= @restores
@@ -180,6 +185,15 @@ internal fn Scheduler.suspend(edit self, root: Size) uses tasks {
       and @roster.suspended[at] == (at == root or old @roster.suspended[at])
   }
 
+  // A handler that's running is abandoned if it's in the branch, and is otherwise left alone.
+  claim if old @turn is some(was) and (old @roster).is_due(was.position) {
+    if is_in_branch(@roster.devices, was.position, root) {
+      @turn == Turn { ..was, is_abandoned: true } and wake(@recovery_changed) called
+    } else {
+      @turn == was
+    }
+  }
+
   @roster.suspend(root)
 
   // A running handler's device was due, and only stops being so if it's in the branch.
@@ -209,12 +223,18 @@ internal fn Scheduler.begin_turn(edit self, job: Job, position: Size) -> Bool {
   claim result == @roster.is_due(position)
   claim @turn == if result { Turn { job, position } } else { old @turn }
 
+  // No handler starts anywhere in a suspended branch.
+  claim if result { not @roster.is_out_of_service(position) }
+
   if not @roster.is_due(position) { return false }
+  proof suspension_covers_branch(@roster, position)
   @turn = Turn { job, position }
   true
 }
 
 internal fn Scheduler.is_abandoned(self, job: Job) -> Bool {
+  claim result == any position: Size { @turn == Turn { job, position, is_abandoned: true } }
+
   @turn is some(turn) and turn.job == job and turn.is_abandoned
 }
 
@@ -278,6 +298,14 @@ internal fn Scheduler.try_start(edit self, ticket: Notify) -> Bool {
     }
   }
 
+  // Nor does one get it anywhere in a suspended branch.
+  claim if result {
+    any request in old @line.queue {
+      request.ticket == ticket
+        and (request.purpose is not :transfer(position) or not @roster.is_out_of_service(position))
+    }
+  }
+
   // The ticket that was woken does get it.
   claim result == ((old @line).next(@roster) == ticket)
 
@@ -289,6 +317,12 @@ internal fn Scheduler.try_start(edit self, ticket: Notify) -> Bool {
     }
   } else {
     identical(@line, old @line)
+  }
+
+  prove every at in 0..@roster.devices.size {
+    not (@roster.is_ready(at) and @roster.is_out_of_service(at))
+  } by {
+    suspension_covers_branch(@roster, at)
   }
 
   @line.try_start(ticket, @roster)
