@@ -319,6 +319,7 @@ internal fn Scheduler.try_start(edit self, ticket: Notify) -> Bool {
     identical(@line, old @line)
   }
 
+  // The line only looks at whether a device is ready, which is enough to respect a suspension.
   prove every at in 0..@roster.devices.size {
     not (@roster.is_ready(at) and @roster.is_out_of_service(at))
   } by {
