@@ -219,9 +219,7 @@ pub fn Supervisor.recover(self) -> Report fails RecoveryError uses Bus, Traffic,
     Traffic.begin_recovery returned started and Traffic.end_job never called
   } except [self]
 
-  claim after Traffic.begin_recovery returned started { Traffic.end_job(started) called } except [
-    self,
-  ]
+  claim after Traffic.begin_recovery returned own { Traffic.end_job(own) called } except [self]
 
   claim if succeeds { Supervisor.run_recovery returned result } except [self]
 
@@ -288,9 +286,7 @@ pub fn Supervisor.restore(self, device: Device) -> Report fails RestoreError use
   // It lifts this device's suspension and no other's, and always counts as ended.
   claim Traffic.begin_restore.calls.size <= 1 except [self]
   claim before Traffic.begin_restore(root) { root == device.position } except [self]
-  claim after Traffic.begin_restore returned started { Traffic.end_job(started) called } except [
-    self,
-  ]
+  claim after Traffic.begin_restore returned own { Traffic.end_job(own) called } except [self]
 
   // It gives turns to that branch alone, after every earlier job has ended and before it ends.
   claim before Supervisor.give_turns(_, running, positions) {

@@ -46,6 +46,15 @@ pub port type Scheduler {
     @unfinished == old @unfinished
   }
 
+  // While a running handler's result can still count, nothing stands in its device's way.
+  claim if @turn is some(turn) {
+    turn.position < @roster.devices.size
+      and turn.job.recovery <= @roster.recoveries
+      and (turn.is_abandoned
+        or turn.job.recovery < @roster.recoveries
+        or @roster.is_due(turn.position))
+  }
+
   // An abandoned handler stays so until its job has dealt with it, even if its device is restored.
   claim every method except [begin_turn, discard_turn, record, end_job] {
     if old @turn is some(was) and was.is_abandoned { @turn == was }
@@ -186,7 +195,7 @@ internal fn Scheduler.suspend(edit self, root: Size) uses tasks {
   }
 
   // A handler that's running is abandoned if it's in the branch, and is otherwise left alone.
-  claim if old @turn is some(was) and (old @roster).is_due(was.position) {
+  claim if old @turn is some(was) and was.job.recovery == @roster.recoveries {
     if is_in_branch(@roster.devices, was.position, root) {
       @turn == Turn { ..was, is_abandoned: true } and wake(@recovery_changed) called
     } else {
@@ -220,6 +229,8 @@ internal fn Scheduler.branch(self, root: Size) -> List<Size> {
 
 // Returns whether the device's handler is to run, and notes that it's running if so.
 internal fn Scheduler.begin_turn(edit self, job: Job, position: Size) -> Bool {
+  require job.recovery == @roster.recoveries
+
   claim result == @roster.is_due(position)
   claim @turn == if result { Turn { job, position } } else { old @turn }
 
@@ -244,6 +255,8 @@ internal fn Scheduler.discard_turn(edit self, job: Job) {
 
 internal fn Scheduler.record(edit self, job: Job, position: Size, take failure: PauseReason?)
     uses tasks {
+  require @turn == Turn { job, position }
+
   // The device resumes unless its handler failed.
   claim if job.recovery == @roster.recoveries {
     @roster.has_recorded(old @roster, position, old failure)
