@@ -1,7 +1,9 @@
 # Notes
 
 ## Open questions
-None.
+- Should an urgent device that's suspended still bring its unmarked multiplexers forward? It does
+  for now, so a later urgent device waits for their handlers. A suspended device still has a turn
+  (rule 1), after its multiplexers' (rule 2), and it may be restored before that turn comes.
 
 ## Rules that must always hold
 1. A recovery gives every registered device exactly one turn.
@@ -28,8 +30,17 @@ None.
 16. A device is said to be ready exactly when its queued transfers may be sent.
 17. A paused device becomes ready only by its own handler's success, and is never ready while its
     multiplexer is paused.
+18. In every recovery and restore, the urgent devices get their turns as early as they can, in the
+    order of registration. Ahead of one go only the earlier urgent devices, their multiplexers and
+    its own. The rest follow in the order of registration.
+19. If I mark no device as urgent, the turns are in the order of registration.
 
 ## Other rules
+- An unmarked multiplexer isn't urgent, even with an urgent device behind it. It goes just ahead of
+  the first such device, and so after any urgent device that was registered before that one.
+- A mark doesn't pass to the devices behind an urgent multiplexer.
+- An urgent device gets no second turn. If it's restored after its turn in a recovery has passed, it
+  waits for the rest of that recovery.
 - Until the first recovery, a device is ready as soon as it's registered, without its handler. To
   have the handlers do the first setup too, call `recover` at the start.
 - A device that's registered after a recovery has started, or behind a paused multiplexer, is paused
