@@ -1,12 +1,12 @@
 // The registered devices, and which of them are ready.
 //
-// A device is known by its position, which is its place in the order of registration. That's also
-// the run order, since a multiplexer has to be registered before the devices behind it. A device's
-// branch is that device and everything behind it.
+// A device is known by its position, which is its place in the order of registration. A multiplexer
+// has to be registered before the devices behind it. A device's branch is that device and
+// everything behind it.
 
 import ./failures { PauseReason }
 
-pub data Entry { name: Text, mux: Size? }
+pub data Entry { name: Text, mux: Size?, is_urgent: Bool = false }
 
 // What has come of setting a device up, since the latest recovery began.
 pub type Outcome = ready | failed(PauseReason) | not_set_up
@@ -45,7 +45,7 @@ pub type Roster {
 
 pub fn Roster.new() -> Roster { Roster {} }
 
-// Adds a device at the end of the run order. Until the first recovery, it has lost nothing.
+// Adds a device after the others. Until the first recovery, it has lost nothing.
 pub fn Roster.add(edit self, take device: Entry) {
   require device.mux is not some(mux) or mux < @devices.size
 
@@ -93,7 +93,7 @@ pub proof fn suspension_covers_branch(roster: Roster, position: Size) {
   if roster.devices[position].mux is some(mux) { suspension_covers_branch(roster, mux) }
 }
 
-// A device's branch, in the run order.
+// A device's branch, in the order of registration.
 pub fn Roster.branch(self, root: Size) -> List<Size> {
   require root < @devices.size
 
@@ -110,6 +110,33 @@ pub fn Roster.branch(self, root: Size) -> List<Size> {
   }
 
   branch
+}
+
+// Puts these devices in the order of their turns. The urgent ones go first, each just after those
+// of its multiplexers that haven't gone yet, and the rest follow.
+pub fn Roster.run_order(self, positions: [Size]) -> List<Size> {
+  require positions.is_sorted()
+
+  var order = copy positions
+  if positions.any(position => @devices[position].is_urgent) {
+    // The sort is stable, so a multiplexer stays ahead of the devices that it ties with.
+    first_urgent = @first_urgent_in_branches()
+    order.sort_by_int(position => first_urgent[position])
+  }
+
+  order
+}
+
+// For each device, the position of the first urgent one in its branch. If there's none, it's the
+// number of devices, which is past every position.
+fn Roster.first_urgent_in_branches(self) -> List<Size> {
+  var first = List.filled(@devices.size, Size(@devices.size))
+  for position, device in reverse @devices {
+    if device.is_urgent { first[position] = position }
+    if device.mux is some(mux) { first[mux] = min(first[mux], first[position]) }
+  }
+
+  first
 }
 
 // Whether queued transfers may go to a device.
