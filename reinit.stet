@@ -76,7 +76,7 @@ pub unique type Supervisor { id: SupervisorId, drivers: List<Driver> }
 type Driver { device: Device, handler: Handler }
 
 // How a recovery or a restore ended. Each device that it covered is in one of the lists, which are
-// in the run order. The resumed ones are those that are ready, even if they already were.
+// in the order of registration. The resumed ones are all that are ready, even if they already were.
 pub data Report { resumed: List<Text>, paused: List<Paused> }
 pub data Paused { name: Text, reason: PauseReason }
 
@@ -114,11 +114,13 @@ pub fn supervise<R: Owned, E>(work: scope fn(edit Supervisor) -> R fails E) -> R
 }
 
 // Registers a device, and the handler that sets it up after each reset. `behind` is its parent
-// multiplexer. The handler isn't called until a recovery or a restore.
+// multiplexer. The handler isn't called until a recovery or a restore, which gives an `urgent`
+// device its turn as early as it can.
 pub fn Supervisor.register(
   edit self,
   name: Str,
   behind: Device? = none,
+  urgent: Bool = false,
   take handler: Handler,
 ) -> Device fails DuplicateName uses Traffic {
   require behind is not some(mux) or @has(mux), "the multiplexer is another Supervisor's"
@@ -136,10 +138,10 @@ pub fn Supervisor.register(
   }
 
   // The roster gets the device once, behind the multiplexer that was given, and not some other
-  // device that has its position.
+  // device that has its position. It's urgent only if it was marked.
   claim if succeeds { Traffic.add.calls.size == 1 }
-  claim before Traffic.add(added, parent) {
-    added == name and match parent {
+  claim before Traffic.add(added, parent, is_urgent) {
+    added == name and is_urgent == urgent and match parent {
       some(at) => at < (old @drivers).size and behind == (old @drivers)[at].device
       none => behind is none
     }
@@ -148,7 +150,7 @@ pub fn Supervisor.register(
   check_scheduler(@id)
   if @drivers.any(driver => driver.device.name == name) { fail DuplicateName { name } }
   device = Device { name, owner: @id, position: @drivers.size }
-  Traffic.add(name, behind?.position)
+  Traffic.add(name, behind?.position, urgent)
   @drivers.push(Driver { device, handler })
   device
 }
@@ -206,8 +208,9 @@ pub fn Supervisor.suspend(self, device: Device) uses Traffic, tasks {
   Traffic.suspend(device.position)
 }
 
-// Pauses every device, resets the bus, and runs the handlers one at a time, in the order that they
-// were registered. A handler that fails doesn't fail the recovery, but shows in the report.
+// Pauses every device, resets the bus, and runs the handlers one at a time, with the urgent
+// devices' as early as they can be. A handler that fails doesn't fail the recovery, but shows in
+// the report.
 //
 // It may be called at any time. Whatever has the bus is canceled, and so are an earlier recovery
 // and every restore, which fail with `:superseded`.
@@ -238,7 +241,7 @@ fn Supervisor.run_recovery(self, job: Job) -> Report fails RecoveryError {
     Bus.reset never called and Traffic.may_run(job) returned true
   } except [self]
 
-  // After the reset, every device gets its turn, in the order of registration.
+  // After the reset, every device gets its turn.
   claim before Supervisor.give_turns(_, running, positions) {
     Bus.reset returned :done
       and Supervisor.give_turns never called
@@ -319,15 +322,20 @@ pub fn Supervisor.restore(self, device: Device) -> Report fails RestoreError use
   @give_turns(job, Traffic.branch(device.position))
 }
 
-// Gives each of these devices one turn, in order, and then reports on them.
+// Gives each of these devices one turn, in the run order, and then reports on them.
 fn Supervisor.give_turns(self, job: Job, positions: [Size]) -> Report fails Interruption {
   // No other device gets a turn, even if it stops early.
   claim before Traffic.begin_turn(running, due) {
-    running == job and positions.get(Traffic.begin_turn.calls.size) == due
+    running == job
+      and any Traffic.run_order(given) returned order {
+        given == positions and order.get(Traffic.begin_turn.calls.size) == due
+      }
   } except [self]
 
   claim if succeeds {
-    Traffic.begin_turn.calls.map(call => call.args.position) == positions
+    any Traffic.run_order(given) returned order {
+      given == positions and Traffic.begin_turn.calls.map(call => call.args.position) == order
+    }
   } except [self]
 
   // The report is taken after the last turn, and before any newer recovery.
@@ -337,13 +345,15 @@ fn Supervisor.give_turns(self, job: Job, positions: [Size]) -> Report fails Inte
       and last Traffic.is_superseded(job.recovery) returned false
   } except [self]
 
+  order = Traffic.run_order(positions)
+
   // A cancel can't be taken back, so an abandoned handler ends one pass of this loop. The turns
   // don't get a pass each, since that would let a queued transfer in ahead of the next handler.
   var done = 0
   loop {
     finished = cancel_if_stopped(job, () => {
-      while done < positions.size {
-        was_abandoned = @give_turn(job, positions[done])
+      while done < order.size {
+        was_abandoned = @give_turn(job, order[done])
         done += 1
         if was_abandoned { return none }
       }

@@ -101,15 +101,15 @@ fn check_scheduler(owner: SupervisorId) {
   if not Traffic.is_owned_by(owner) { panic("Traffic isn't this Supervisor's Scheduler") }
 }
 
-internal fn Scheduler.add(edit self, name: Str, mux: Size?) uses tasks {
-  claim @roster.devices == old @roster.devices + [Entry { name, mux }]
+internal fn Scheduler.add(edit self, name: Str, mux: Size?, is_urgent: Bool) uses tasks {
+  claim @roster.devices == old @roster.devices + [Entry { name, mux, is_urgent }]
   claim @roster.suspended == old @roster.suspended + [false]
   claim @roster.outcomes[..old @roster.outcomes.size] == old @roster.outcomes
 
   // A device that comes after a recovery has begun needs its handler.
   claim if @roster.recoveries > 0 { not @roster.is_ready(old @roster.devices.size) }
 
-  @roster.add(Entry { name, mux })
+  @roster.add(Entry { name, mux, is_urgent })
   @wake_next()
 }
 
@@ -225,6 +225,12 @@ internal fn Scheduler.branch(self, root: Size) -> List<Size> {
     == range_list(0, @roster.devices.size).filter(at => is_in_branch(@roster.devices, at, root))
 
   @roster.branch(root)
+}
+
+internal fn Scheduler.run_order(self, positions: [Size]) -> List<Size> {
+  claim result == @roster.run_order(positions)
+
+  @roster.run_order(positions)
 }
 
 // Returns whether the device's handler is to run, and notes that it's running if so.

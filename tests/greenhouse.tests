@@ -23,12 +23,26 @@ pub type Thermometer = sound | hangs | shielded
 
 pub const all_four: List<Text> = ["mux", "thermometer", "fan", "valve"]
 
-pub fn register_greenhouse(edit supervisor: Supervisor, kind: Thermometer = :sound) -> Greenhouse {
-  mux = supervisor.register("mux", link => set_up(link, :sound))
-  thermometer = supervisor.register("thermometer", behind: mux, link => set_up(link, kind))
-  fan = supervisor.register("fan", behind: mux, link => set_up(link, :sound))
-  valve = supervisor.register("valve", link => set_up(link, :sound))
+pub fn register_greenhouse(
+  edit supervisor: Supervisor,
+  kind: Thermometer = :sound,
+  urgent: [Str] = [],
+) -> Greenhouse {
+  mux = register(edit supervisor, "mux", none, :sound, urgent)
+  thermometer = register(edit supervisor, "thermometer", mux, kind, urgent)
+  fan = register(edit supervisor, "fan", mux, :sound, urgent)
+  valve = register(edit supervisor, "valve", none, :sound, urgent)
   Greenhouse { mux, thermometer, fan, valve }
+}
+
+fn register(
+  edit supervisor: Supervisor,
+  name: Str,
+  behind: Device?,
+  kind: Thermometer,
+  urgent: [Str],
+) -> Device {
+  supervisor.register(name, behind, urgent: urgent.has(name), link => set_up(link, kind))
 }
 
 fn set_up(link: Link, kind: Thermometer) {
