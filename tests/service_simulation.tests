@@ -21,7 +21,7 @@ type Ticks = Int where 0 <= it <= 20
 type Pick = Int where 0 <= it < 4
 
 type Driver = sound | broken | slow | shielded | silent
-data Part { mux: Pick?, driver: Driver }
+data Part { mux: Pick?, driver: Driver, is_urgent: Bool }
 type Parts = List<Part> where 1 <= it.size <= 4
 
 type Call = transfer | recover | suspend | restore | suspend_and_restore
@@ -74,7 +74,8 @@ fn register_parts(edit supervisor: Supervisor, parts: [Part]) -> List<Device> {
     driver = part.driver
     mux = if index == 0 { none } else { part.mux.map(pick => pick % index) }
     Model.add(mux)
-    device = supervisor.register("{index}", behind: mux.map(at => devices[at]), link => {
+    behind = mux.map(at => devices[at])
+    device = supervisor.register("{index}", behind, urgent: part.is_urgent, link => {
       Model.begin_handler(index)
       set_up(link, driver) catch e {
         end_handler(driver, match e {

@@ -6,6 +6,7 @@ import reinit {
 }
 import sim
 import tasks
+import ./order_model { Marked, turn_order }
 
 with reinit, Wire = WireProbe {}, Journal = Entries {}
 
@@ -13,7 +14,7 @@ with reinit, Wire = WireProbe {}, Journal = Entries {}
 type Pick = Int where 0 <= it < 6
 type Millis = Int where 0 <= it <= 60
 
-data Part { mux: Pick?, is_broken: Bool }
+data Part { mux: Pick?, is_broken: Bool, is_urgent: Bool }
 type Parts = List<Part> where 1 <= it.size <= 6
 
 data Action { at: Millis, kind: ActionKind, time_limit: Millis? }
@@ -87,6 +88,7 @@ fn register_parts(edit supervisor: Supervisor, parts: [Part]) -> List<Device> {
     device = supervisor.register(
       "{index}",
       behind: mux_of(parts, index).map(mux => devices[mux]),
+      urgent: part.is_urgent,
       link => {
         expect link.device.name == "{index}"
         Journal.add(:handler_started(index))
@@ -180,21 +182,28 @@ fn expect_transfers_in_order(parts: [Part], actions: [Action], events: [BusEvent
 // Since the start of any recovery, handlers have started in order and only once, so none was an
 // earlier recovery's. The last recovery ran just those that it could reach.
 fn expect_handlers_once(parts: [Part]) {
+  tree = List.filled_by(parts.size, index => Marked {
+    mux: mux_of(parts, index),
+    is_urgent: parts[index].is_urgent,
+  })
+
+  order = turn_order(tree, indexes(parts.size))
   var started = List<Int>()
   for entry in Journal.all() {
     match entry {
       :queued(_) => {}
       :recovery_started => started.clear()
       :handler_started(index) => {
-        expect started.last() is not some(previous) or previous < index
-        expect index == 0 or started.has(0)
+        place = order.find(index) else panic("every device has a turn")
+        expect started.all(earlier => order[..place].has(earlier))
+        expect place == 0 or started.has(order[0])
         started.push(index)
       }
     }
   }
 
-  expect started == indexes(parts.size)
-    .filter(index => mux_of(parts, index) is not some(mux) or is_sound(parts, mux))
+  expect started
+    == order.filter(index => mux_of(parts, index) is not some(mux) or is_sound(parts, mux))
 }
 
 fn expected_report(parts: [Part]) -> Report {

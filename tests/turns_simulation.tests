@@ -15,7 +15,7 @@ type Pick = Int where 0 <= it < 3
 
 type Move = send | send_two_at_once | sleep(Pick)
 type Moves = List<Move> where it.size <= 4
-data Driver { moves: Moves, is_broken: Bool }
+data Driver { moves: Moves, is_broken: Bool, is_urgent: Bool }
 type Drivers = List<Driver> where 2 <= it.size <= 3
 
 // Several transfers that are queued together, from 5 ms into the reset. Their callers give up by a
@@ -66,7 +66,7 @@ fn register_drivers(edit supervisor: Supervisor, drivers: [Driver]) -> List<Devi
   var devices = List<Device>()
   for index, each_driver in drivers {
     driver = copy each_driver
-    device = supervisor.register("{index}", link => {
+    device = supervisor.register("{index}", urgent: driver.is_urgent, link => {
       for move in driver.moves {
         match move {
           :send => send(link)
