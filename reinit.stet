@@ -241,12 +241,13 @@ fn Supervisor.run_recovery(self, job: Job) -> Report fails RecoveryError {
     Bus.reset never called and Traffic.may_run(job) returned true
   } except [self]
 
-  // After the reset, every device gets its turn.
-  claim before Supervisor.give_turns(_, running, positions) {
+  // After the reset, every device gets its turn, in the run order.
+  claim before Supervisor.give_turns(_, running, positions, order) {
     Bus.reset returned :done
       and Supervisor.give_turns never called
       and running == job
       and positions == range_list(0, @drivers.size)
+      and Traffic.run_order(positions) returned order
   } except [self]
 
   claim if succeeds { Supervisor.give_turns returned result } except [self]
@@ -270,7 +271,7 @@ fn Supervisor.run_recovery(self, job: Job) -> Report fails RecoveryError {
   })
 
   everything = List.filled_by(@drivers.size, position => Size(position))
-  @give_turns(job, everything) catch e { fail recovery_error(e) }
+  @give_turns(job, everything, Traffic.run_order(everything)) catch e { fail recovery_error(e) }
 }
 
 table recovery_error(interruption: Interruption) -> RecoveryError {
@@ -292,12 +293,13 @@ pub fn Supervisor.restore(self, device: Device) -> Report fails RestoreError use
   claim after Traffic.begin_restore returned own { Traffic.end_job(own) called } except [self]
 
   // It gives turns to that branch alone, after every earlier job has ended and before it ends.
-  claim before Supervisor.give_turns(_, running, positions) {
+  claim before Supervisor.give_turns(_, running, positions, order) {
     Traffic.begin_restore returned running
       and Traffic.may_run(running) returned true
       and Traffic.end_job never called
       and Supervisor.give_turns never called
       and Traffic.branch(device.position) returned positions
+      and Traffic.run_order(positions) returned order
   } except [self]
 
   claim if succeeds { Supervisor.give_turns returned result } except [self]
@@ -319,33 +321,28 @@ pub fn Supervisor.restore(self, device: Device) -> Report fails RestoreError use
     if not wait_for_earlier_jobs(job) { fail interruption(job) else :canceled }
   })
 
-  @give_turns(job, Traffic.branch(device.position))
+  branch = Traffic.branch(device.position)
+  @give_turns(job, branch, Traffic.run_order(branch))
 }
 
-// Gives each of these devices one turn, in the run order, and then reports on them.
-fn Supervisor.give_turns(self, job: Job, positions: [Size]) -> Report fails Interruption {
+// Gives each of these devices one turn, in the order that's given, and then reports on them.
+fn Supervisor.give_turns(self, job: Job, positions: [Size], order: [Size]) -> Report
+    fails Interruption {
   // No other device gets a turn, even if it stops early.
   claim before Traffic.begin_turn(running, due) {
-    running == job
-      and any Traffic.run_order(given) returned order {
-        given == positions and order.get(Traffic.begin_turn.calls.size) == due
-      }
+    running == job and order.get(Traffic.begin_turn.calls.size) == due
   } except [self]
 
   claim if succeeds {
-    any Traffic.run_order(given) returned order {
-      given == positions and Traffic.begin_turn.calls.map(call => call.args.position) == order
-    }
+    Traffic.begin_turn.calls.map(call => call.args.position) == order
   } except [self]
 
   // The report is taken after the last turn, and before any newer recovery.
   claim if succeeds { Traffic.report(positions) returned result } except [self]
   claim before Traffic.report {
-    Traffic.begin_turn.calls.size == positions.size
+    Traffic.begin_turn.calls.size == order.size
       and last Traffic.is_superseded(job.recovery) returned false
   } except [self]
-
-  order = Traffic.run_order(positions)
 
   // A cancel can't be taken back, so an abandoned handler ends one pass of this loop. The turns
   // don't get a pass each, since that would let a queued transfer in ahead of the next handler.
