@@ -187,11 +187,11 @@ fn Roster.first_urgent_in_branches(self) -> List<Size> {
 
   var first = List.filled(@devices.size, Size(@devices.size))
   for position, device in reverse @devices {
-    invariant first.size == @devices.size
     invariant every root, found in first {
       found == @devices.size or @is_urgent_in_branch(found, root)
     }
 
+    // A device's answer is final once it's reached, since all that's behind it came later.
     invariant every at in position..@devices.size {
       (not @devices[at].is_urgent or first[at] <= at)
         and (@devices[at].mux is not some(mux) or first[mux] <= first[at])
