@@ -23,7 +23,15 @@ pub fn Slots.add(edit self, take slot: Slot) { @list.push(slot) }
 
 pub fn Slots.all(self) -> List<Slot> { @list }
 
-pub data TimedBus {}
+// From `hangs_at` until the next reset has finished, a transfer only ends if it's cut off.
+pub data TimedBus { hangs_at: Int? = none }
+
+fn TimedBus.is_hung(self) -> Bool {
+  from = @hangs_at else return false
+  Timeline.now() >= from
+    and not Timeline.all()
+      .any(slot => slot.label == "reset" and slot.to >= max(from, slot.from) + 50)
+}
 
 pub TimedBus is Bus {
   fn reset(self) -> Bus.reset {
@@ -31,7 +39,8 @@ pub TimedBus is Bus {
   }
 
   fn transfer(self, device: Str, request: [u8]) -> Bus.transfer {
-    if occupy(request.utf8_lossy(), 10ms) { Bus.transfer(device, request) } else { :canceled }
+    time = if @is_hung() { forever } else { 10ms }
+    if occupy(request.utf8_lossy(), time) { Bus.transfer(device, request) } else { :canceled }
   }
 }
 
