@@ -34,6 +34,8 @@
     order of registration. Ahead of one go only the earlier urgent devices, their multiplexers and
     its own. The rest follow in the order of registration.
 19. If I mark no device as urgent, the turns are in the order of registration.
+20. Once a recovery has started, no handler of an earlier recovery or restore is given the bus, and
+    none of its requests holds up the reset, even if it's shielded from cancels.
 
 ## Other rules
 - An unmarked multiplexer isn't urgent, even with an urgent device behind it. It goes just ahead of
@@ -61,9 +63,9 @@
   may fail with `:unconfirmed` without having been sent, or go out just after `recover` was called,
   though always before the reset. It may also go out just after `suspend` was called.
 - A transfer that's withdrawn while it waits takes no turn, even if it was about to go.
-- A recovery cancels an earlier one's handler, and waits for it to end before it resets the bus.
-  A request of that handler's that's still waiting is withdrawn, unless it's shielded from cancels.
-  The same goes for a handler that a suspension cancels, so a shielded one can still send.
+- A handler that has lost the bus to a recovery doesn't get it back, even if that recovery's caller
+  gives up before the reset.
+- When a suspension cancels a handler, its waiting request is withdrawn, unless that's shielded.
 - The result of a handler that a suspension canceled doesn't count, even if the device is restored
   before the handler ends. That restore runs the handler afresh.
 - A handler's failure outlasts a suspension, and a later run whose result doesn't count. It's the
@@ -75,6 +77,7 @@
 - A restore that's superseded leaves the suspension lifted, so the recovery sets the branch up.
 - Suspending a device while its restore is waiting or running doesn't fail the restore, which leaves
   the device alone and reports it as suspended.
-- A canceled caller that keeps retrying doesn't keep other tasks from running.
+- A caller that keeps retrying after it's canceled doesn't keep other tasks from running. Nor does a
+  shielded handler that has lost the bus.
 - A panic in a handler isn't treated as a failure. It ends the unit of work that called `recover`
   or `restore`.

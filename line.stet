@@ -5,13 +5,13 @@ import tasks { Notify }
 import ./roster { Roster }
 
 internal type Purpose =
-  | recovery        // A reset, or a handler's own transfer in a recovery or a restore.
+  | recovery(Int)   // A reset or a handler's own transfer, whose job has this recovery's number.
   | transfer(Size)  // A queued transfer, to the device at this position.
 
 // The ticket identifies the request, and is what its task waits on.
 pub data Request { ticket: Notify, purpose: Purpose }
 
-fn Request.is_recovery(self) -> Bool { @purpose is :recovery }
+fn Request.is_recovery(self) -> Bool { @purpose is :recovery(_) }
 
 pub type Line {
   pub readonly queue: List<Request> = [],
@@ -48,29 +48,32 @@ pub fn Line.next(self, roster: Roster) -> Notify? {
 fn Line.next_index(self, roster: Roster) -> Size? {
   if @holder is not none { return none }
   if @was_recovery_last {
-    @oldest_ready_transfer(roster) else @oldest_recovery_request()
+    @oldest_ready_transfer(roster) else @oldest_recovery_request(roster)
   } else {
-    @oldest_recovery_request() else @oldest_ready_transfer(roster)
+    @oldest_recovery_request(roster) else @oldest_ready_transfer(roster)
   }
 }
 
-fn Line.oldest_recovery_request(self) -> Size? {
+fn Line.oldest_recovery_request(self, roster: Roster) -> Size? {
   if @recovery_requests == 0 { return none }
-  @queue.find_where(request => request.is_recovery())
+  @queue.find_where(request => request.purpose == :recovery(roster.recoveries))
 }
 
 fn Line.oldest_ready_transfer(self, roster: Roster) -> Size? {
   @queue.find_where(request => request.purpose is :transfer(position) and roster.is_ready(position))
 }
 
-// The rule for holding a transfer, in terms of what the roster has recorded.
+// The rule for holding a request, in terms of what the roster has recorded.
 spec fn is_held_back(request: Request, roster: Roster) -> Bool {
-  request.purpose is :transfer(position)
-    and (position >= roster.outcomes.size or roster.outcomes[position] is not :ready)
+  match request.purpose {
+    :recovery(number) => number != roster.recoveries
+    :transfer(position) =>
+      position >= roster.outcomes.size or roster.outcomes[position] is not :ready
+  }
 }
 
 spec fn is_same_kind(a: Request, b: Request) -> Bool {
-  (a.purpose is :recovery) == (b.purpose is :recovery)
+  (a.purpose is :recovery(_)) == (b.purpose is :recovery(_))
 }
 
 // Gives the bus to a ticket if it's next, and returns whether it did.
@@ -86,7 +89,7 @@ pub fn Line.try_start(edit self, ticket: Notify, roster: Roster) -> Bool {
       waiting[at].ticket == ticket
         and not is_held_back(waiting[at], roster)
         and @queue == waiting[..at] + waiting[at + 1..]
-        and @was_recovery_last == (waiting[at].purpose is :recovery)
+        and @was_recovery_last == (waiting[at].purpose is :recovery(_))
         and (every earlier in waiting[..at] {
           is_held_back(earlier, roster) or not is_same_kind(earlier, waiting[at])
         })

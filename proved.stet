@@ -21,7 +21,7 @@ pub fn longest_wait(for_recovery: Bool, steps: [Step]) -> Int {
     invariant if wait == 1 or other_has_bus { line.was_recovery_last != for_recovery }
 
     is_waiting = line.queue.any(request => match request.purpose {
-      :recovery => for_recovery
+      :recovery(number) => for_recovery and number == roster.recoveries
       :transfer(position) => not for_recovery and roster.is_ready(position)
     })
 
@@ -52,5 +52,5 @@ pub fn longest_wait(for_recovery: Bool, steps: [Step]) -> Int {
 }
 
 fn count_queued(line: Line, for_recovery: Bool) -> Int {
-  line.queue.count(request => (request.purpose is :recovery) == for_recovery)
+  line.queue.count(request => (request.purpose is :recovery(_)) == for_recovery)
 }

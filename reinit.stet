@@ -62,8 +62,9 @@ pub type Device { pub readonly name: Text, owner: SupervisorId, position: Size }
 
 pub Device is Equal
 
-// A handler's way to its own device while that's paused. It can't outlast the handler's call.
-pub unique type Link { pub readonly device: Device }
+// A handler's way to its own device while that's paused. It can't outlast the handler's call, and
+// it stops working once a newer recovery has started.
+pub unique type Link { pub readonly device: Device, recovery: Int }
 
 // Keeps the drivers' handlers, and runs them after each reset.
 pub unique type Supervisor { id: SupervisorId, drivers: List<Driver> }
@@ -265,7 +266,7 @@ fn Supervisor.run_recovery(self, job: Job) -> Report fails RecoveryError {
   cancel_if_stopped(job, () => {
     // An earlier job's handler could otherwise write to its device after this reset.
     if not wait_for_earlier_jobs(job) { fail recovery_error(interruption(job) else :canceled) }
-    if not reset_bus() {
+    if not reset_bus(job) {
       fail interruption(job).map(recovery_error) else :reset_failed
     }
   })
@@ -366,8 +367,9 @@ fn Supervisor.give_turns(self, job: Job, positions: [Size], order: [Size]) -> Re
 // Runs a device's handler if it's due. Returns whether a suspension abandoned the handler.
 fn Supervisor.give_turn(self, job: Job, position: Size) -> Bool fails Interruption {
   // The handler runs once if the device is due, and only while no recovery has taken over.
-  claim before Supervisor.run_handler(position: due) {
-    due == position
+  claim before Supervisor.run_handler(_, running, due) {
+    running == job
+      and due == position
       and Supervisor.run_handler never called
       and last Traffic.begin_turn(job, position) returned true
       and last Traffic.is_superseded(job.recovery) returned false
@@ -397,7 +399,7 @@ fn Supervisor.give_turn(self, job: Job, position: Size) -> Bool fails Interrupti
 
   if interruption(job) is some(error) { fail error }
   if not Traffic.begin_turn(job, position) { return false }
-  failure = @run_handler(position)
+  failure = @run_handler(job, position)
 
   // This comes first, since the suspension's cancel would pass for the caller's.
   if Traffic.is_abandoned(job) {
@@ -417,23 +419,25 @@ fn interruption(job: Job) -> Interruption? {
   if tasks.is_canceled() { :canceled } else { none }
 }
 
-fn reset_bus() -> Bool {
+fn reset_bus(job: Job) -> Bool {
   // No transfer can be under way during the reset.
-  claim before Bus.reset { has_bus(:recovery) }
+  claim before Bus.reset { has_bus(:recovery(job.recovery)) }
   claim has_left_line()
 
   claim Bus.reset.calls.size <= 1
   claim result == (Bus.reset returned :done)
 
-  _place = wait_for_bus(:recovery) else return false
+  _place = wait_for_bus(:recovery(job.recovery)) else return false
   Bus.reset() is :done
 }
 
 // Returns none if the handler succeeds.
-fn Supervisor.run_handler(self, position: Size) -> PauseReason? {
+fn Supervisor.run_handler(self, job: Job, position: Size) -> PauseReason? {
   // This device's handler is called, once, and no other.
   claim Supervisor.call_handler.calls.size == 1 except [self]
-  claim before Supervisor.call_handler(position: called) { called == position } except [self]
+  claim before Supervisor.call_handler(_, running, called) {
+    running == job and called == position
+  } except [self]
 
   // No failure counts as a success, and the reason is the one that the handler gave.
   claim (result is none) == (Supervisor.call_handler returned _) except [self]
@@ -444,7 +448,7 @@ fn Supervisor.run_handler(self, position: Size) -> PauseReason? {
     }
   } except [self]
 
-  @call_handler(position) catch e {
+  @call_handler(job, position) catch e {
     return match e {
       TransferError(error) => :transfer_failed(error)
       HandlerFailed(failed) => :handler_failed(failed.reason)
@@ -455,17 +459,18 @@ fn Supervisor.run_handler(self, position: Size) -> PauseReason? {
 }
 
 // A claim can't name the calls of a stored function, so they all go through here.
-fn Supervisor.call_handler(self, position: Size) fails TransferError | HandlerFailed {
+fn Supervisor.call_handler(self, job: Job, position: Size) fails TransferError | HandlerFailed {
   driver = @drivers[position]
-  driver.handler(Link { device: driver.device })
+  driver.handler(Link { device: driver.device, recovery: job.recovery })
 }
 
-// Sends a request to the device that's being set up, and returns its reply.
+// Sends a request to the device that's being set up, and returns its reply. Once a newer recovery
+// has started, the request is cut off or withdrawn, even if it's shielded from cancels.
 pub fn Link.transfer(self, request: [u8]) -> List<u8> fails TransferError uses Bus, Traffic, tasks {
   // The request is sent at most once, to the handler's own device, and only while it has the bus.
   claim Bus.transfer.calls.size <= 1
   claim before Bus.transfer(name, bytes) { name == @device.name and bytes == request }
-  claim before Bus.transfer { has_bus(:recovery) }
+  claim before Bus.transfer { has_bus(:recovery(@recovery)) }
   claim has_left_line()
 
   // The handler is told what happened, so it can't take a lost request for a successful one.
@@ -475,8 +480,19 @@ pub fn Link.transfer(self, request: [u8]) -> List<u8> fails TransferError uses B
   }
 
   check_scheduler(@device.owner)
-  _place = wait_for_bus(:recovery) else fail :withdrawn
-  send(@device, request)
+  place = join_line(:recovery(@recovery)) else fail :withdrawn
+  if Traffic.is_superseded(@recovery) {
+    // A shielded handler that keeps retrying would otherwise never wait.
+    let_others_run()
+    fail :withdrawn
+  }
+
+  // Other tasks may run as `cancel_on_recovery` starts. That comes after joining the queue, so that
+  // the request keeps its turn, and before taking the bus, so that no recovery gets in between.
+  cancel_on_recovery(() => {
+    if not place.wait_for_turn() { fail TransferError.withdrawn }
+    send(@device, request)
+  })
 }
 
 // What each failure tells the caller of a transfer.

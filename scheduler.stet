@@ -325,6 +325,14 @@ internal fn Scheduler.try_start(edit self, ticket: Notify) -> Bool {
     }
   }
 
+  // No reset or handler's transfer gets it once a newer recovery has started.
+  claim if result {
+    any request in old @line.queue {
+      request.ticket == ticket
+        and (request.purpose is not :recovery(number) or number == @roster.recoveries)
+    }
+  }
+
   // The ticket that was woken does get it.
   claim result == ((old @line).next(@roster) == ticket)
 
@@ -371,25 +379,33 @@ fn Scheduler.wake_next(self) {
 fn wake(waiters: Notify) { waiters.wake_all() }
 
 // A place in the queue, and then the use of the bus. It's given up however its task ends.
-unique type Place { ticket: Notify } cleanup Traffic.leave(ticket)
+unique type Place { ticket: Notify, purpose: Purpose } cleanup Traffic.leave(ticket)
 
 // Waits for the bus, which is the caller's until it drops the result. Returns none if the caller is
 // canceled or runs out of time first.
 fn wait_for_bus(purpose: Purpose) -> Place? {
+  place = try join_line(purpose)
+  if place.wait_for_turn() { place } else { none }
+}
+
+// Returns none if the caller is already canceled or out of time.
+fn join_line(purpose: Purpose) -> Place? {
   if has_given_up() { return none }
 
-  ticket = Notify.new()
-  place = Place { ticket }
-  Traffic.join(ticket, purpose)
+  place = Place { ticket: Notify.new(), purpose }
+  Traffic.join(place.ticket, purpose)
+  place
+}
 
-  is_turn = ticket.wait_until(() => may_take_bus(purpose) and Traffic.try_start(ticket))
-  if is_turn { place } else { none }
+// Returns false if the caller is canceled or runs out of time before it gets the bus.
+fn Place.wait_for_turn(self) -> Bool {
+  @ticket.wait_until(() => may_take_bus(@purpose) and Traffic.try_start(@ticket))
 }
 
 // A canceled caller doesn't take the bus, which would use up its kind's turn. Nor does a handler
 // whose cancel is on its way. One that shields itself is woken again once that has come.
 fn may_take_bus(purpose: Purpose) -> Bool {
-  not tasks.is_canceled() and not (purpose is :recovery and Traffic.is_cancel_pending())
+  not tasks.is_canceled() and not (purpose is :recovery(_) and Traffic.is_cancel_pending())
 }
 
 // Whether the caller is already canceled or out of time. Only then does this count as a wait, so
@@ -400,6 +416,8 @@ fn has_given_up() -> Bool {
   _ = tasks.may_wait()
   true
 }
+
+fn let_others_run() { _ = tasks.sleep(0s) }
 
 // The caller queued for this purpose, was given the bus, and hasn't given it up.
 spec fn has_bus(wanted: Purpose) -> Bool {

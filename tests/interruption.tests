@@ -1,6 +1,6 @@
 // A recovery that starts while the bus is busy, or while another recovery is running.
 
-import reinit { Bus, Supervisor, supervise }
+import reinit { Bus, Link, Supervisor, supervise }
 import sim
 import tasks { Notify }
 import ./rig { configure, register_rig, settle, setup, year }
@@ -18,6 +18,16 @@ fn recover_twice(supervisor: Supervisor) -> List<Text> {
   )
 
   report.resumed
+}
+
+// A handler that won't be canceled, and succeeds even if its setup is withdrawn.
+fn warm_up_and_configure(link: Link, time: Duration) {
+  tasks.uncanceled(2 * time, () => {
+    resets = Bus.reset.calls.size
+    _ = tasks.sleep(time)
+    configure(link) catch :withdrawn {}
+    expect Bus.reset.calls.size == resets
+  })
 }
 
 test "a second recovery abandons the first, and runs each handler once" {
@@ -46,11 +56,7 @@ test "a second recovery abandons the first, and runs each handler once" {
 
 test "a handler that won't be canceled ends before the next reset, and resumes nothing" {
   supervise(supervisor => {
-    heater = supervisor.register("heater", link => tasks.uncanceled(1h, () => {
-      _ = tasks.sleep(1m)
-      configure(link)
-    }))
-
+    heater = supervisor.register("heater", link => warm_up_and_configure(link, 1m))
     _ = tasks.all(
       () => recover_twice(supervisor),
       () => {
@@ -59,35 +65,38 @@ test "a handler that won't be canceled ends before the next reset, and resumes n
       },
     )
 
-    expect Bus.events == [
-      :reset,
-      :transfer("heater", setup),
-      :reset,
-      :transfer("heater", setup),
-      :transfer("heater", [1]),
-    ]
+    expect Bus.events == [:reset, :reset, :transfer("heater", setup), :transfer("heater", [1])]
   })
 }
 
 test "a recovery waits for an earlier one's handler, however long that takes" {
   supervise(supervisor => {
-    _ = supervisor.register("heater", link => tasks.uncanceled(2 * year, () => {
-      _ = tasks.sleep(year)
-      configure(link)
-    }))
-
+    _ = supervisor.register("heater", link => warm_up_and_configure(link, year))
     expect recover_twice(supervisor) == ["heater"]
-    expect Bus.events == [:reset, :transfer("heater", setup), :reset, :transfer("heater", setup)]
+    expect Bus.events == [:reset, :reset, :transfer("heater", setup)]
   })
 }
 
-test "a handler that won't be canceled gets the bus, even if its recovery had run out of time" {
+test "a suspension lets a shielded handler send, even if its recovery had run out of time" {
   supervise(supervisor => {
-    _ = supervisor.register("heater", link => tasks.uncanceled(1h, () => {
-      _ = tasks.sleep(1m)
-      configure(link)
-    }))
+    heater = supervisor.register("heater", link => warm_up_and_configure(link, 1m))
+    _ = tasks.all(
+      () => {
+        expect tasks.limit_waits(500ms, () => supervisor.recover()) fails :canceled
+      },
+      () => {
+        settle()
+        supervisor.suspend(heater)
+      },
+    )
 
+    expect Bus.events == [:reset, :transfer("heater", setup)]
+  })
+}
+
+test "a recovery takes the bus from a shielded handler, even if its own had run out of time" {
+  supervise(supervisor => {
+    _ = supervisor.register("heater", link => warm_up_and_configure(link, 1m))
     _ = tasks.all(
       () => {
         expect tasks.limit_waits(500ms, () => supervisor.recover()) fails :superseded
@@ -98,17 +107,13 @@ test "a handler that won't be canceled gets the bus, even if its recovery had ru
       },
     )
 
-    expect Bus.events == [:reset, :transfer("heater", setup), :reset, :transfer("heater", setup)]
+    expect Bus.events == [:reset, :reset, :transfer("heater", setup)]
   })
 }
 
 test "a recovery that runs out of time behind an earlier one never resets the bus" {
   supervise(supervisor => {
-    heater = supervisor.register("heater", link => tasks.uncanceled(1h, () => {
-      _ = tasks.sleep(1m)
-      configure(link)
-    }))
-
+    heater = supervisor.register("heater", link => warm_up_and_configure(link, 1m))
     _ = tasks.all(
       () => { expect supervisor.recover() fails :superseded },
       () => {
@@ -118,7 +123,7 @@ test "a recovery that runs out of time behind an earlier one never resets the bu
     )
 
     expect tasks.limit_waits(1h, () => supervisor.transfer(heater, [1])) fails :withdrawn
-    expect Bus.events == [:reset, :transfer("heater", setup)]
+    expect Bus.events == [:reset]
     expect supervisor.recover().resumed == ["heater"]
   })
 }
@@ -239,7 +244,7 @@ SlowTransfers is Bus {
   forward reset
 }
 
-test "a recovery that pauses the first transfer in the queue lets the one behind it go" {
+test "a recovery keeps the first transfer in the queue, and withdraws a shielded handler's behind it" {
   with Bus = SlowTransfers {} {
     supervise(supervisor => {
       valve = supervisor.register("valve", _ => {})
@@ -268,14 +273,13 @@ test "a recovery that pauses the first transfer in the queue lets the one behind
   expect Bus.events == [
     :reset,
     :transfer("valve", [1]),
-    :transfer("heater", setup),
     :reset,
     :transfer("valve", [2]),
     :transfer("heater", setup),
   ]
 }
 
-test "a recovery that pauses the transfer whose turn it is lets a handler's go instead" {
+test "a recovery that pauses the transfer whose turn it is doesn't let a shielded handler's go" {
   is_due = Notify.new()
   with Bus = SlowReset {} {
     supervise(supervisor => {
@@ -297,11 +301,5 @@ test "a recovery that pauses the transfer whose turn it is lets a handler's go i
     })
   }
 
-  expect Bus.events == [
-    :reset,
-    :transfer("heater", setup),
-    :reset,
-    :transfer("valve", [1]),
-    :transfer("heater", setup),
-  ]
+  expect Bus.events == [:reset, :reset, :transfer("valve", [1]), :transfer("heater", setup)]
 }

@@ -91,7 +91,7 @@ test "a recovery resets the bus only once a restore's handler has ended" {
     })
   }
 
-  expect Timeline.all()[..2] == back_to_back(100, ["thermometer", "reset"])
+  expect Timeline.all()[..2] == back_to_back(100, ["reset", "mux"])
 }
 
 test "a failure is the reason again once a suspension is lifted, until the handler succeeds" {
