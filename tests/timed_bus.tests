@@ -44,6 +44,27 @@ pub TimedBus is Bus {
   }
 }
 
+// A bus that takes as long, but whose calls hold the core until they end.
+pub data BlockingBus {}
+
+pub BlockingBus is Bus {
+  fn reset(self) -> Bus.reset {
+    block("reset", 50ms)
+    :done
+  }
+
+  fn transfer(self, _device: Str, request: [u8]) -> Bus.transfer {
+    block(request.utf8_lossy(), 10ms)
+    :replied([])
+  }
+}
+
+fn block(label: Str, time: Duration) {
+  from = Timeline.now()
+  Timer.block_core(time)
+  Timeline.add(Slot { label, from, to: Timeline.now() })
+}
+
 // Returns false if the call is cut off.
 fn occupy(label: Str, time: Duration) -> Bool {
   from = Timeline.now()
