@@ -36,6 +36,8 @@
 19. If I mark no device as urgent, the turns are in the order of registration.
 20. Once a recovery has started, no handler of an earlier recovery or restore is given the bus, and
     none of its requests holds up the reset, even if it's shielded from cancels.
+21. A task that falls due during a call on the bus runs after two more calls at most, even if the
+    calls block. The package adds no delay between calls.
 
 ## Other rules
 - An unmarked multiplexer isn't urgent, even with an urgent device behind it. It goes just ahead of
@@ -79,5 +81,7 @@
   the device alone and reports it as suspended.
 - A caller that keeps retrying after it's canceled doesn't keep other tasks from running. Nor does a
   shielded handler that has lost the bus.
+- If a call on the bus ends over 5 s after its caller's cancel or deadline, Stet logs that a cleanup
+  may not have finished. The caller still gets that call's result, and the bus is freed.
 - A panic in a handler isn't treated as a failure. It ends the unit of work that called `recover`
   or `restore`.

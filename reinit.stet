@@ -428,7 +428,9 @@ fn reset_bus(job: Job) -> Bool {
   claim result == (Bus.reset returned :done)
 
   _place = wait_for_bus(:recovery(job.recovery)) else return false
-  Bus.reset() is :done
+  outcome = Bus.reset()
+  let_others_run()  // As with a transfer, the call may have held the core.
+  outcome is :done
 }
 
 // Returns none if the handler succeeds.
@@ -506,7 +508,12 @@ spec fn has_happened(error: TransferError) -> Bool {
 }
 
 fn send(device: Device, request: [u8]) -> List<u8> fails TransferError {
-  match Bus.transfer(device.name, request) {
+  outcome = Bus.transfer(device.name, request)
+
+  // The call may have held the core. The tasks that fell due meanwhile run before the bus is given
+  // up, as they would have if it had waited.
+  let_others_run()
+  match outcome {
     :replied(reply) => reply
     :no_answer => fail :no_answer
     :line_held => fail :line_held

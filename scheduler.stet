@@ -417,7 +417,9 @@ fn has_given_up() -> Bool {
   true
 }
 
-fn let_others_run() { _ = tasks.sleep(0s) }
+// Gives way to the tasks that are ready or due, and takes no time if there are none. Without the
+// shield, a caller that's out of time would go straight on.
+fn let_others_run() { _ = as_cleanup(() => tasks.sleep(0s)) }
 
 // The caller queued for this purpose, was given the bus, and hasn't given it up.
 spec fn has_bus(wanted: Purpose) -> Bool {
