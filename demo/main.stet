@@ -77,25 +77,25 @@ fn poll(supervisor: Supervisor, thermometer: Device) {
   })
 }
 
-fn main() {
-  with Bus = PretendBus {}, Traffic = Scheduler.new() {
-    reinit.supervise(supervisor => {
-      var muxes = List<Device>(), thermometers = List<Device>()
-      for side in ["east", "west"] {
-        mux = supervisor.register("{side} mux", set_up_mux)
-        muxes.push(mux)
-        thermometers.push(
-          supervisor.register("{side} thermometer", behind: mux, set_up_thermometer)
-        )
-      }
+fn run_greenhouse() {
+  reinit.supervise(supervisor => {
+    var muxes = List<Device>(), thermometers = List<Device>()
+    for side in ["east", "west"] {
+      mux = supervisor.register("{side} mux", set_up_mux)
+      muxes.push(mux)
+      thermometers.push(supervisor.register("{side} thermometer", behind: mux, set_up_thermometer))
+    }
 
-      // The first poll finds the bus jammed, and the others are queued while it's recovered.
-      _ = tasks.map(thermometers, thermometer => {
-        for _ in 0..2 { poll(supervisor, thermometer) }
-      })
-
-      for mux in muxes { bring_back(supervisor, mux) }
-      for thermometer in thermometers { poll(supervisor, thermometer) }
+    // The first poll finds the bus jammed, and the others are queued while it's recovered.
+    _ = tasks.map(thermometers, thermometer => {
+      for _ in 0..2 { poll(supervisor, thermometer) }
     })
-  }
+
+    for mux in muxes { bring_back(supervisor, mux) }
+    for thermometer in thermometers { poll(supervisor, thermometer) }
+  })
+}
+
+fn main() {
+  with Bus = PretendBus {}, Traffic = Scheduler.new() { run_greenhouse() }
 }

@@ -20,3 +20,19 @@ test "the west side comes back, and the east side stays paused until it's restor
     "west thermometer: 21 °C",
   ]
 }
+
+with Bus = PretendBus {}, Traffic = Scheduler.new()
+
+// Runs the daemon, and returns the last two lines that it printed.
+fn last_lines() -> List<Text> {
+  var stdout = FakeStdout.new()
+  with Console = edit stdout { run_greenhouse() }
+  stdout.out.utf8_lossy().lines().last_items(2).map(line => copy line)
+}
+
+const both_readings: List<Text> = ["east thermometer: 21 °C", "west thermometer: 21 °C"]
+
+test "both thermometers give a reading in the end, even if the first reset fails" {
+  Bus.reset.answer_next(:failed)
+  expect last_lines() == both_readings
+}
