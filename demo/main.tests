@@ -36,3 +36,10 @@ test "both thermometers give a reading in the end, even if the first reset fails
   Bus.reset.answer_next(:failed)
   expect last_lines() == both_readings
 }
+
+test "the daemon tries a reset until it works, and three times at most" {
+  failures = each(0..6)
+  for _ in 0..failures { Bus.reset.answer_next(:failed) }
+  expect (last_lines() == both_readings) == (failures < 3)
+  expect Bus.reset.calls.size == min(failures + 1, 3)
+}
