@@ -1,6 +1,7 @@
 // A greenhouse daemon. Its bus jams, and after the reset the east multiplexer doesn't come back.
 // The daemon later brings it back without another reset.
 
+import backoff { Backoff }
 import reinit { Bus, Device, HandlerFailed, Link, Report, Scheduler, Supervisor, Traffic }
 import tasks
 
@@ -36,14 +37,20 @@ fn set_up_thermometer(link: Link) {
   _ = tasks.sleep(50ms)  // It has to warm up.
 }
 
+// A failed reset leaves every device paused, and nothing else would start another recovery.
 fn recover(supervisor: Supervisor) {
-  report = supervisor.recover() catch e {
-    // If another recovery has taken over, that one reports.
-    if e is not :superseded { Console.print("no recovery: {e}") }
+  var retries = Backoff.new(max_attempts: 3)
+  loop {
+    report = supervisor.recover() catch e {
+      // If another recovery has taken over, that one reports, and tries again if it has to.
+      if e is not :superseded { Console.print("no recovery: {e}") }
+      if e is :reset_failed and retries.wait() { continue }
+      return
+    }
+
+    print_report(report)
     return
   }
-
-  print_report(report)
 }
 
 // Sets up a multiplexer that's paused, and what's behind it, while the other devices carry on.
