@@ -54,8 +54,8 @@
   same name.
 - A supervisor isn't tied to one `Bus`. A `recover` that's called under another `Bus` resets that
   one, runs the handlers on the one that they were registered under, and reports success.
-- The package never starts a recovery by itself, even if a transfer gets `:line_held`. If a handler
-  leaves the line held, the later handlers fail too, and the report gives that as their reason.
+- If a handler leaves the line held, the later handlers fail too, and the report gives that as their
+  reason.
 - A recovery or a restore puts no limit on a handler. The limit is the driver's to set.
 - A device resumes as soon as its own handler succeeds, while later handlers are still to run.
 - A recovery cancels the transfer that has the bus. That one is never sent again, since it may have
