@@ -1,9 +1,7 @@
 # Notes
 
 ## Open questions
-- Should an urgent device that's suspended still bring its unmarked multiplexers forward? It does
-  for now, so a later urgent device waits for their handlers. A suspended device still has a turn
-  (rule 1), after its multiplexers' (rule 2), and it may be restored before that turn comes.
+None.
 
 ## Rules that must always hold
 1. A recovery gives every registered device exactly one turn.
@@ -38,6 +36,8 @@
     none of its requests holds up the reset, even if it's shielded from cancels.
 21. A task that falls due during a call on the bus runs after two more calls at most, even if the
     calls block. The package adds no delay between calls.
+22. An urgent device brings its multiplexers forward even while it's suspended. The run order is the
+    same whichever devices are suspended.
 
 ## Other rules
 - An unmarked multiplexer isn't urgent, even with an urgent device behind it. It goes just ahead of

@@ -93,6 +93,18 @@ test "an urgent device that's suspended isn't set up" {
   expect Handlers.called() == mux_branch
 }
 
+test "an urgent device that's suspended still brings its multiplexer forward" {
+  with Bus = TimedBus {} {
+    supervise(supervisor => {
+      house = register_greenhouse(edit supervisor, urgent: ["fan", "valve"])
+      supervisor.suspend(house.fan)
+      expect supervisor.recover().paused == [suspended("fan")]
+    })
+  }
+
+  expect Timeline.all() == back_to_back(0, ["reset", "mux", "valve", "thermometer"])
+}
+
 test "a restore sets up its branch's urgent devices first" {
   with Bus = TimedBus {} {
     supervise(supervisor => {
