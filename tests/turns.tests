@@ -158,9 +158,11 @@ test "a transfer that's canceled just as its turn comes doesn't use up the backl
             expect transfer_at(2ms, supervisor, valve, "V2") fails :withdrawn
           },
           () => {
-            // The second sleep starts after S1 does, so it ends just after S1 has woken V2.
+            // The second sleep ends as S1 does. The third gives way, as S1 does before it frees the
+            // bus, so it ends just after S1 has woken V2.
             _ = tasks.sleep(75ms)
             _ = tasks.sleep(5ms)
+            _ = tasks.sleep(0s)
           },
         ),
         () => transfer_at(3ms, supervisor, valve, "V3"),
