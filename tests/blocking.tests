@@ -3,10 +3,12 @@
 
 import reinit { Bus, Device, Report, Supervisor, supervise }
 import tasks
-import ./greenhouse { at, suspended }
+import ./greenhouse {
+  HandlerCalls, Handlers, all_four, at, back_to_back, register_greenhouse, suspended,
+}
 import ./timed_bus { BlockingBus, Slots, Timeline }
 
-with reinit, Timeline = Slots.new()
+with reinit, Timeline = Slots.new(), Handlers = HandlerCalls.new()
 
 fn register_devices(edit supervisor: Supervisor) -> (Device, Device) {
   sensor = supervisor.register("sensor", link => {
@@ -63,4 +65,21 @@ test "a task that falls due during a backlog runs after two more transfers at mo
       expect sent <= 4 and Timeline.now() == 500
     })
   }
+}
+
+test "a recovery that falls due during a transfer doesn't cut it off" {
+  with Bus = BlockingBus {} {
+    supervise(supervisor => {
+      house = register_greenhouse(edit supervisor)
+      (recovered, reply) = tasks.all(
+        () => at(5, () => supervisor.recover()),
+        () => supervisor.transfer(house.valve, "V1"),
+      )
+
+      expect reply == []
+      expect recovered == (Report { resumed: all_four, paused: [] }, 100)
+    })
+  }
+
+  expect Timeline.all() == back_to_back(0, ["V1", "reset", "mux", "thermometer", "fan", "valve"])
 }

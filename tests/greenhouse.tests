@@ -19,7 +19,7 @@ pub fn HandlerCalls.called(self) -> List<Text> { @names }
 pub data Greenhouse { mux: Device, thermometer: Device, fan: Device, valve: Device }
 
 // What the thermometer's handler does. A shielded one sleeps for 100 ms first, and ignores cancels.
-pub type Thermometer = sound | hangs | shielded
+pub type Thermometer = sound | hangs | shielded | panics
 
 pub const all_four: List<Text> = ["mux", "thermometer", "fan", "valve"]
 
@@ -54,6 +54,10 @@ fn set_up(link: Link, kind: Thermometer) {
       _ = tasks.sleep(100ms)
       _ = link.transfer(link.device.name)
     })
+    :panics => {
+      _ = link.transfer(link.device.name)
+      panic("a bug in the driver")
+    }
   }
 }
 

@@ -1,6 +1,7 @@
 // Setting a branch up without a reset.
 
 import reinit { Bus, Paused, Report, supervise }
+import sim
 import tasks
 import ./greenhouse {
   HandlerCalls, Handlers, all_four, at, back_to_back, behind_mux, register_greenhouse, sleep_until,
@@ -156,4 +157,19 @@ test "what a canceled restore resumed stays ready, and the next sets up the rest
   }
 
   expect Handlers.called() == ["mux", "thermometer", "thermometer", "fan"]
+}
+
+test "a restore sets up a device that a handler's panic left paused" {
+  sim.allow_panics(1)
+  with Bus = TimedBus {} {
+    supervise(supervisor => {
+      house = register_greenhouse(edit supervisor, :panics)
+      expect tasks.isolated(() => supervisor.recover()) fails tasks.StopReport { .. }
+      expect Timeline.now() == 70
+      expect house.states(supervisor)
+        == [:ready, :paused(:not_set_up), :paused(:not_set_up), :paused(:not_set_up)]
+      expect at(100, () => supervisor.restore(house.valve))
+        == (Report { resumed: ["valve"], paused: [] }, 110)
+    })
+  }
 }

@@ -154,3 +154,23 @@ test "a restore that a handler's panic stops doesn't block the next one" {
     expect supervisor.restore(sensor).resumed == ["sensor"]
   })
 }
+
+test "a restore leaves alone a device that's suspended again while it waits" {
+  with Bus = TimedBus {} {
+    supervise(supervisor => {
+      house = register_greenhouse(edit supervisor)
+      supervisor.suspend(house.mux)
+      supervisor.suspend(house.valve)
+      (mux, valve, _) = tasks.all(
+        () => at(0, () => supervisor.restore(house.mux)),
+        () => at(5, () => supervisor.restore(house.valve)),
+        () => at(15, () => supervisor.suspend(house.valve)),
+      )
+
+      expect mux == (Report { resumed: ["mux", "thermometer", "fan"], paused: [] }, 30)
+      expect valve == (Report { resumed: [], paused: [suspended("valve")] }, 30)
+    })
+  }
+
+  expect Handlers.called() == ["mux", "thermometer", "fan"]
+}

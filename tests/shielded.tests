@@ -208,3 +208,20 @@ test "a shielded handler that has lost the bus and keeps retrying lets other tas
 
   expect Timeline.all()[1..] == back_to_back(150, ["reset", "fan", "valve"])
 }
+
+test "a recovery cuts off one of a shielded handler's two requests, and withdraws the other" {
+  with Bus = TimedBus {} {
+    supervise(supervisor => {
+      _ = supervisor.register("fan", link => tasks.uncanceled(1h, () => {
+        _ = tasks.map(["F1", "F2"], label => send(link, label) catch _ {})
+      }))
+
+      expect recover_again_at(55, supervisor) == (Report { resumed: ["fan"], paused: [] }, 125)
+    })
+  }
+
+  expect Failures.all().sorted_by(failure => failure.label) == [
+    Failure { label: "F1", error: :unconfirmed, at: 55 },
+    Failure { label: "F2", error: :withdrawn, at: 55 },
+  ]
+}

@@ -1,11 +1,13 @@
 // README.md's way to get a last request to a valve, after a shutdown has canceled a recovery.
 
-import reinit { Bus, Device, Link, Supervisor, supervise }
+import reinit { Bus, Device, Link, Report, Supervisor, supervise }
 import tasks
-import ./greenhouse { back_to_back, sleep_until }
+import ./greenhouse {
+  HandlerCalls, Handlers, back_to_back, register_greenhouse, sleep_until, suspended,
+}
 import ./timed_bus { Slots, TimedBus, Timeline }
 
-with reinit, Timeline = Slots.new()
+with reinit, Timeline = Slots.new(), Handlers = HandlerCalls.new()
 
 // Keep this the same as in README.md.
 //
@@ -113,4 +115,22 @@ test "if the shutdown cut off the reset, a recovery of the valve alone frees the
   }
 
   expect Timeline.all()[1..] == back_to_back(20, ["reset", "valve", shut])
+}
+
+test "a suspended device behind a multiplexer needs a second restore, of its own" {
+  paused = [suspended("thermometer"), suspended("fan")]
+  with Bus = TimedBus {} {
+    supervise(supervisor => {
+      house = register_greenhouse(edit supervisor)
+      supervisor.suspend(house.fan)
+      shut_down_at(55, supervisor, () => as_cleanup(() => {
+        supervisor.suspend(house.thermometer)
+        expect supervisor.restore(house.mux) == Report { resumed: ["mux"], paused }
+        expect Timeline.now() == 65
+
+        _ = supervisor.restore(house.fan)
+        expect supervisor.transfer(house.fan, "F1") == [] and Timeline.now() == 85
+      }))
+    })
+  }
 }

@@ -168,3 +168,20 @@ test "a device can be marked, or not, whichever way its multiplexer is given" {
   expect Bus.events.filter_map(event => if event is :transfer(name, _) { name } else { none })
     == ["d", "mux", "e", "a", "b", "c"]
 }
+
+test "an urgent device that's restored after its turn waits for the rest of the recovery" {
+  missed = Paused { name: "valve", reason: :not_set_up }
+  with Bus = TimedBus {} {
+    supervise(supervisor => {
+      house = register_greenhouse(edit supervisor, urgent: ["valve"])
+      supervisor.suspend(house.valve)
+      (recovered, restored) = tasks.all(
+        () => at(0, () => supervisor.recover()),
+        () => at(55, () => supervisor.restore(house.valve)),
+      )
+
+      expect recovered == (Report { resumed: mux_branch, paused: [missed] }, 80)
+      expect restored == (Report { resumed: ["valve"], paused: [] }, 90)
+    })
+  }
+}
