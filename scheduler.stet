@@ -15,9 +15,6 @@ pub port type Scheduler {
   // The jobs whose calls haven't ended, oldest first. One that's superseded is here until it stops.
   unfinished: List<Job> = [],
 
-  // Those whose work can be canceled, and hasn't been. One that must stop is here until it notices.
-  uncanceled: Set<Job> = Set(),
-
   // The handler that's running, if there is one.
   turn: Turn? = none,
 
@@ -57,7 +54,12 @@ pub port type Scheduler {
 
   // An abandoned handler stays so until its job has dealt with it, even if its device is restored.
   claim every method except [begin_turn, discard_turn, record, end_job] {
-    if old @turn is some(was) and was.is_abandoned { @turn == was }
+    if old @turn is some(was) and was.is_abandoned {
+      @turn is some(turn)
+        and turn.is_abandoned
+        and turn.job == was.job
+        and turn.position == was.position
+    }
   }
 
   // No job can be mistaken for a later one.
@@ -77,8 +79,18 @@ pub port type Scheduler {
 // in the order of their calls, and a recovery supersedes all that came before it.
 internal data Job { recovery: Int, restore: Int }
 
-// A handler is abandoned when its branch is suspended, and its result then never counts.
-data Turn { job: Job, position: Size, is_abandoned: Bool = false }
+// A device's turn in a job, while its handler is running.
+data Turn {
+  job: Job,
+  position: Size,
+
+  // A handler is abandoned when its branch is suspended, and its result then never counts.
+  is_abandoned: Bool = false,
+
+  // Whether a cancel has reached the handler. Another task sends that, so it comes a moment after
+  // the handler is abandoned.
+  is_canceled: Bool = false,
+}
 
 pub fn Scheduler.new() -> Scheduler uses tasks {
   Scheduler { roster: Roster.new(), line: Line.new(), recovery_changed: Notify.new() }
@@ -149,19 +161,8 @@ internal fn Scheduler.end_job(edit self, job: Job) uses tasks {
 
   @unfinished.retain(each => each != job)
   @discard_turn(job)
-  @note_canceled(job)
   wake(@recovery_changed)
 }
-
-internal fn Scheduler.note_cancelable(edit self, job: Job) { @uncanceled.add(job) }
-
-internal fn Scheduler.note_canceled(edit self, job: Job) uses tasks {
-  @uncanceled.swap_remove(job)
-  @wake_next()
-}
-
-// Work that must stop is canceled by another task, which may not have run yet.
-internal fn Scheduler.is_cancel_pending(self) -> Bool { @uncanceled.any(job => @must_stop(job)) }
 
 internal fn Scheduler.must_stop(self, job: Job) -> Bool {
   job.recovery != @roster.recoveries or @is_abandoned(job)
@@ -250,9 +251,24 @@ internal fn Scheduler.begin_turn(edit self, job: Job, position: Size) -> Bool {
 }
 
 internal fn Scheduler.is_abandoned(self, job: Job) -> Bool {
-  claim result == any position: Size { @turn == Turn { job, position, is_abandoned: true } }
+  claim result == any position: Size, is_canceled: Bool {
+    @turn == Turn { job, position, is_abandoned: true, is_canceled }
+  }
 
   @turn is some(turn) and turn.job == job and turn.is_abandoned
+}
+
+// Whether the running handler has been abandoned, but its cancel hasn't reached it yet. Its
+// requests wait meanwhile, since only the cancel shows whether they're shielded or have to be
+// withdrawn.
+internal fn Scheduler.is_cancel_on_its_way(self) -> Bool {
+  @turn is some(turn) and turn.is_abandoned and not turn.is_canceled
+}
+
+// Notes that the job's handler has been canceled, and lets its shielded requests go on.
+internal fn Scheduler.note_canceled(edit self, job: Job) uses tasks {
+  if edit @turn is some(turn) and turn.job == job { turn.is_canceled = true }
+  @wake_next()
 }
 
 internal fn Scheduler.discard_turn(edit self, job: Job) {
@@ -261,7 +277,10 @@ internal fn Scheduler.discard_turn(edit self, job: Job) {
 
 internal fn Scheduler.record(edit self, job: Job, position: Size, take failure: PauseReason?)
     uses tasks {
-  require @turn == Turn { job, position }
+  require @turn is some(turn)
+    and turn.job == job
+    and turn.position == position
+    and not turn.is_abandoned
 
   // The device resumes unless its handler failed.
   claim if job.recovery == @roster.recoveries {
@@ -403,9 +422,9 @@ fn Place.wait_for_turn(self) -> Bool {
 }
 
 // A canceled caller doesn't take the bus, which would use up its kind's turn. Nor does a handler
-// whose cancel is on its way. One that shields itself is woken again once that has come.
+// whose cancel is on its way.
 fn may_take_bus(purpose: Purpose) -> Bool {
-  not tasks.is_canceled() and not (purpose is :recovery(_) and Traffic.is_cancel_pending())
+  not tasks.is_canceled() and not (purpose is :recovery(_) and Traffic.is_cancel_on_its_way())
 }
 
 // Whether the caller is already canceled or out of time. Only then does this count as a wait, so
@@ -453,7 +472,6 @@ fn cancel_on_recovery<R, E>(work: fn() -> R fails E) -> R fails E {
 
 // Calls `work`, and cancels its waits if the job is superseded or its handler is abandoned.
 fn cancel_if_stopped<R, E>(job: Job, work: fn() -> R fails E) -> R fails E {
-  Traffic.note_cancelable(job)
   tasks.cancel_when(work, () => {
     _ = Traffic.recovery_changes().wait_until(() => Traffic.must_stop(job))
     Traffic.note_canceled(job)
