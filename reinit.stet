@@ -184,7 +184,7 @@ pub fn Supervisor.transfer(self, device: Device, request: [u8]) -> List<u8> fail
   _place = wait_for_bus(:transfer(device.position)) else fail :withdrawn
 
   // A transfer that hangs would otherwise keep the bus from the recovery that's meant to free it.
-  cancel_on_recovery(() => send(device, request))
+  cancel_if_stopped(:transfer(Traffic.latest_recovery()), () => send(device, request))
 }
 
 // Says whether a device is ready, or why it's paused. It never waits.
@@ -263,7 +263,7 @@ fn Supervisor.run_recovery(self, job: Job) -> Report fails RecoveryError {
     interruption returned some(:canceled) or wait_for_earlier_jobs returned false
   } except [self]
 
-  cancel_if_stopped(job, () => {
+  cancel_if_stopped(:job(job), () => {
     // An earlier job's handler could otherwise write to its device after this reset.
     if not wait_for_earlier_jobs(job) { fail recovery_error(interruption(job) else :canceled) }
     if not reset_bus(job) {
@@ -318,7 +318,7 @@ pub fn Supervisor.restore(self, device: Device) -> Report fails RestoreError use
 
   restore = JobInProgress { job: Traffic.begin_restore(device.position) }
   job = restore.job
-  cancel_if_stopped(job, () => {
+  cancel_if_stopped(:job(job), () => {
     if not wait_for_earlier_jobs(job) { fail interruption(job) else :canceled }
   })
 
@@ -349,7 +349,7 @@ fn Supervisor.give_turns(self, job: Job, positions: [Size], order: [Size]) -> Re
   // don't get a pass each, since that would let a queued transfer in ahead of the next handler.
   var done = 0
   loop {
-    finished = cancel_if_stopped(job, () => {
+    finished = cancel_if_stopped(:job(job), () => {
       while done < order.size {
         was_abandoned = @give_turn(job, order[done])
         done += 1
@@ -489,9 +489,9 @@ pub fn Link.transfer(self, request: [u8]) -> List<u8> fails TransferError uses B
     fail :withdrawn
   }
 
-  // Other tasks may run as `cancel_on_recovery` starts. That comes after joining the queue, so that
+  // Other tasks may run as `cancel_if_stopped` starts. That comes after joining the queue, so that
   // the request keeps its turn, and before taking the bus, so that no recovery gets in between.
-  cancel_on_recovery(() => {
+  cancel_if_stopped(:transfer(@recovery), () => {
     if not place.wait_for_turn() { fail TransferError.withdrawn }
     send(@device, request)
   })

@@ -302,6 +302,9 @@ pub fn Roster.begin_recovery(edit self) -> Int {
   @recoveries
 }
 
+// Whether a newer recovery has started than the one with this number.
+pub fn Roster.is_superseded(self, recovery: Int) -> Bool { recovery != @recoveries }
+
 // Takes a device out of service, which pauses its whole branch.
 pub fn Roster.suspend(edit self, root: Size) {
   require root < @devices.size
@@ -353,7 +356,7 @@ pub fn Roster.record(edit self, recovery: Int, position: Size, take failure: Pau
 
   claim @devices == old @devices and @recoveries == old @recoveries and @suspended == old @suspended
 
-  if recovery != @recoveries { return }
+  if @is_superseded(recovery) { return }
   @outcomes[position] = if failure is some(reason) { :failed(reason) } else { :ready }
 }
 

@@ -164,8 +164,11 @@ internal fn Scheduler.end_job(edit self, job: Job) uses tasks {
   wake(@recovery_changed)
 }
 
-internal fn Scheduler.must_stop(self, job: Job) -> Bool {
-  job.recovery != @roster.recoveries or @is_abandoned(job)
+internal fn Scheduler.must_stop(self, work: Work) -> Bool {
+  match work {
+    :job(job) => @roster.is_superseded(job.recovery) or @is_abandoned(job)
+    :transfer(recovery) => @roster.is_superseded(recovery)  // A suspension leaves it to finish.
+  }
 }
 
 internal fn Scheduler.recovery_changes(self) -> Notify { @recovery_changed }
@@ -174,7 +177,7 @@ internal fn Scheduler.is_superseded(self, recovery: Int) -> Bool {
   claim if recovery < @roster.recoveries { result }
   claim if recovery == @roster.recoveries { not result }
 
-  recovery != @roster.recoveries
+  @roster.is_superseded(recovery)
 }
 
 // Whether every earlier job has ended, and no recovery has taken over.
@@ -182,7 +185,7 @@ internal fn Scheduler.may_run(self, job: Job) -> Bool {
   claim result
     == (@unfinished.size > 0 and @unfinished[0] == job and job.recovery == @roster.recoveries)
 
-  @unfinished.first() == job and job.recovery == @roster.recoveries
+  @unfinished.first() == job and not @roster.is_superseded(job.recovery)
 }
 
 internal fn Scheduler.latest_recovery(self) -> Int { @roster.recoveries }
@@ -236,7 +239,7 @@ internal fn Scheduler.run_order(self, positions: [Size]) -> List<Size> {
 
 // Returns whether the device's handler is to run, and notes that it's running if so.
 internal fn Scheduler.begin_turn(edit self, job: Job, position: Size) -> Bool {
-  require job.recovery == @roster.recoveries
+  require not @roster.is_superseded(job.recovery)
 
   claim result == @roster.is_due(position)
   claim @turn == if result { Turn { job, position } } else { old @turn }
@@ -462,18 +465,15 @@ fn wait_for_earlier_jobs(job: Job) -> Bool {
   Traffic.recovery_changes().wait_until(() => Traffic.may_run(job))
 }
 
-// Calls `work`, and cancels its waits if a recovery starts. A suspension leaves it to finish.
-fn cancel_on_recovery<R, E>(work: fn() -> R fails E) -> R fails E {
-  latest = Traffic.latest_recovery()
-  tasks.cancel_when(work, () => {
-    _ = Traffic.recovery_changes().wait_until(() => Traffic.is_superseded(latest))
-  })
-}
+// What may have to be stopped partway. A transfer has the number of the latest recovery before it.
+internal type Work = job(Job) | transfer(Int)
 
-// Calls `work`, and cancels its waits if the job is superseded or its handler is abandoned.
-fn cancel_if_stopped<R, E>(job: Job, work: fn() -> R fails E) -> R fails E {
-  tasks.cancel_when(work, () => {
-    _ = Traffic.recovery_changes().wait_until(() => Traffic.must_stop(job))
-    Traffic.note_canceled(job)
+// Calls `run`, while another task watches, and cancels its waits as soon as the work must stop.
+fn cancel_if_stopped<R, E>(work: Work, run: fn() -> R fails E) -> R fails E {
+  tasks.cancel_when(run, () => {
+    _ = Traffic.recovery_changes().wait_until(() => Traffic.must_stop(work))
+
+    // However that wait ended, `run` is now canceled or over.
+    if work is :job(job) { Traffic.note_canceled(job) }
   })
 }
