@@ -230,7 +230,7 @@ pub fn Supervisor.recover(self) -> Report fails RecoveryError uses Bus, Traffic,
   check_scheduler(@id)
 
   // A caller that can't finish a recovery mustn't pause the devices or supersede one that can.
-  if has_given_up() { fail :canceled }
+  fail_if_canceled(RecoveryError.canceled)
 
   recovery = JobInProgress { job: Traffic.begin_recovery() }
   @run_recovery(recovery.job)
@@ -308,13 +308,13 @@ pub fn Supervisor.restore(self, device: Device) -> Report fails RestoreError use
   // It gives up only for the reason that it names, and never because a handler failed.
   claim if fails :superseded { Traffic.is_superseded returned true } except [self]
   claim if fails :canceled {
-    has_given_up returned true
+    fail_if_canceled failed _
       or interruption returned some(:canceled)
       or wait_for_earlier_jobs returned false
   } except [self]
 
   check_scheduler(@id)
-  if has_given_up() { fail :canceled }
+  fail_if_canceled(RestoreError.canceled)
 
   restore = JobInProgress { job: Traffic.begin_restore(device.position) }
   job = restore.job

@@ -412,7 +412,7 @@ fn wait_for_bus(purpose: Purpose) -> Place? {
 
 // Returns none if the caller is already canceled or out of time.
 fn join_line(purpose: Purpose) -> Place? {
-  if has_given_up() { return none }
+  fail_if_canceled(TransferError.withdrawn) catch _ { return none }
 
   place = Place { ticket: Notify.new(), purpose }
   Traffic.join(place.ticket, purpose)
@@ -430,13 +430,16 @@ fn may_take_bus(purpose: Purpose) -> Bool {
   not tasks.is_canceled() and not (purpose is :recovery(_) and Traffic.is_cancel_on_its_way())
 }
 
-// Whether the caller is already canceled or out of time. Only then does this count as a wait, so
-// that a loop which retries lets other tasks run. Any other caller goes straight on, to join the
-// queue or pause the devices before another task can send anything.
-fn has_given_up() -> Bool {
-  if not tasks.is_canceled() { return false }
+// Turns away a caller that's already canceled or out of time. Any other goes straight on, to join
+// the queue or pause the devices before another task can send anything.
+fn fail_if_canceled<E: Owned>(take error: E) fails E {
+  if not tasks.is_canceled() { return }
+
+  // A refusal counts as a wait, as it does in std, so a loop that retries can't hog the core.
+  // Unlike `let_others_run`, this usually returns at once, and needs none of the caller's time for
+  // cleanups.
   _ = tasks.may_wait()
-  true
+  fail error
 }
 
 // Gives way to the tasks that are ready or due, and takes no time if there are none. Without the
