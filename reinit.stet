@@ -181,10 +181,7 @@ pub fn Supervisor.transfer(self, device: Device, request: [u8]) -> List<u8> fail
   }
 
   check_scheduler(@id)
-  _place = wait_for_bus(:transfer(device.position)) else fail :withdrawn
-
-  // A transfer that hangs would otherwise keep the bus from the recovery that's meant to free it.
-  cancel_if_stopped(:transfer(Traffic.latest_recovery()), () => send(device, request))
+  queue_and_send(:transfer(device.position), device, request)
 }
 
 // Says whether a device is ready, or why it's paused. It never waits.
@@ -427,7 +424,8 @@ fn reset_bus(job: Job) -> Bool {
   claim Bus.reset.calls.size <= 1
   claim result == (Bus.reset returned :done)
 
-  _place = wait_for_bus(:recovery(job.recovery)) else return false
+  place = join_line(:recovery(job.recovery)) catch _ { return false }
+  place.wait_for_bus() catch _ { return false }
   outcome = Bus.reset()
   let_others_run()  // As with a transfer, the call may have held the core.
   outcome is :done
@@ -482,19 +480,7 @@ pub fn Link.transfer(self, request: [u8]) -> List<u8> fails TransferError uses B
   }
 
   check_scheduler(@device.owner)
-  place = join_line(:recovery(@recovery)) else fail :withdrawn
-  if Traffic.is_superseded(@recovery) {
-    // A shielded handler that keeps retrying would otherwise never wait.
-    let_others_run()
-    fail :withdrawn
-  }
-
-  // Other tasks may run as `cancel_if_stopped` starts. That comes after joining the queue, so that
-  // the request keeps its turn, and before taking the bus, so that no recovery gets in between.
-  cancel_if_stopped(:transfer(@recovery), () => {
-    if not place.wait_for_turn() { fail TransferError.withdrawn }
-    send(@device, request)
-  })
+  queue_and_send(:recovery(@recovery), @device, request)
 }
 
 // What each failure tells the caller of a transfer.
@@ -505,6 +491,23 @@ spec fn has_happened(error: TransferError) -> Bool {
     :withdrawn => Bus.transfer never called
     :unconfirmed => Bus.transfer returned :timed_out | :canceled | :malformed
   }
+}
+
+// Sends a request once it has the bus. A recovery cuts it off, since a transfer that hangs would
+// otherwise keep the bus from the reset that's meant to free it.
+fn queue_and_send(purpose: Purpose, device: Device, request: [u8]) -> List<u8> fails TransferError {
+  place = join_line(purpose)
+
+  // A recovery keeps a queued transfer that's waiting, so that's only watched once it has the bus.
+  // A handler's is watched while it waits too. Other tasks may run as the watch starts, so it's
+  // already in the queue by then, to keep its place, and doesn't yet have the bus, which a recovery
+  // must be able to deny it.
+  outlasts_recoveries = purpose is :transfer(_)
+  if outlasts_recoveries { place.wait_for_bus() }
+  cancel_if_stopped(:transfer(Traffic.latest_recovery()), () => {
+    if not outlasts_recoveries { place.wait_for_bus() }
+    send(device, request)
+  })
 }
 
 fn send(device: Device, request: [u8]) -> List<u8> fails TransferError {

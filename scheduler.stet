@@ -403,25 +403,25 @@ fn wake(waiters: Notify) { waiters.wake_all() }
 // A place in the queue, and then the use of the bus. It's given up however its task ends.
 unique type Place { ticket: Notify, purpose: Purpose } cleanup Traffic.leave(ticket)
 
-// Waits for the bus, which is the caller's until it drops the result. Returns none if the caller is
-// canceled or runs out of time first.
-fn wait_for_bus(purpose: Purpose) -> Place? {
-  place = try join_line(purpose)
-  if place.wait_for_turn() { place } else { none }
-}
-
-// Returns none if the caller is already canceled or out of time.
-fn join_line(purpose: Purpose) -> Place? {
-  fail_if_canceled(TransferError.withdrawn) catch _ { return none }
+// Fails with `:withdrawn` if the request could never have the bus.
+fn join_line(purpose: Purpose) -> Place fails TransferError {
+  fail_if_canceled(TransferError.withdrawn)
+  if purpose is :recovery(number) and Traffic.is_superseded(number) {
+    let_others_run()  // A shielded handler that keeps retrying would otherwise never wait.
+    fail :withdrawn
+  }
 
   place = Place { ticket: Notify.new(), purpose }
   Traffic.join(place.ticket, purpose)
   place
 }
 
-// Returns false if the caller is canceled or runs out of time before it gets the bus.
-fn Place.wait_for_turn(self) -> Bool {
-  @ticket.wait_until(() => may_take_bus(@purpose) and Traffic.try_start(@ticket))
+// The bus is then the caller's until it drops its place. Fails with `:withdrawn` if the caller is
+// canceled or runs out of time first.
+fn Place.wait_for_bus(self) fails TransferError {
+  if not @ticket.wait_until(() => may_take_bus(@purpose) and Traffic.try_start(@ticket)) {
+    fail :withdrawn
+  }
 }
 
 // A canceled caller doesn't take the bus, which would use up its kind's turn. Nor does a handler
