@@ -4,7 +4,7 @@
 pub type TransferError =
   | no_answer    // The device didn't respond.
   | line_held    // Some device is holding a line, so the bus needs a recovery.
-  | withdrawn    // Its caller was canceled or ran out of time before it was sent.
+  | withdrawn    // It wasn't sent. Its caller gave up, or is a handler that has lost the bus.
   | unconfirmed  // It was cut off or timed out on the bus, and may have taken effect.
 
 pub TransferError is Shown {

@@ -1,38 +1,38 @@
-// The queue for the bus, which carries one transfer or reset at a time. A recovery's requests and
-// queued transfers take turns.
+// The queue for the bus, which carries one transfer or reset at a time. There are two kinds of
+// request, which alternate: those of a job, which is a recovery or a restore, and queued transfers.
 
 import tasks { Notify }
 import ./roster { Roster }
 
 internal type Purpose =
-  | recovery(Int)   // A reset or a handler's own transfer, whose job has this recovery's number.
-  | transfer(Size)  // A queued transfer, to the device at this position.
+  | job(Int)  // A reset or a handler's transfer. This was the latest recovery when its job began.
+  | queued(Size)  // A queued transfer, to the device at this position.
 
 // The ticket identifies the request, and is what its task waits on.
 pub data Request { ticket: Notify, purpose: Purpose }
 
-fn Request.is_recovery(self) -> Bool { @purpose is :recovery(_) }
+fn Request.is_for_job(self) -> Bool { @purpose is :job(_) }
 
 pub type Line {
   pub readonly queue: List<Request> = [],
   pub readonly holder: Notify? = none,
 
   // Which kind of request has the bus, or had it last.
-  pub readonly was_recovery_last: Bool = false,
+  pub readonly was_job_last: Bool = false,
 
-  // This saves searching a long backlog for a recovery's request when there's none.
-  recovery_requests: Size = 0,
+  // This saves searching a long backlog for a job's request when there's none.
+  job_requests: Size = 0,
 }
-  claim @recovery_requests == @queue.count(request => request.is_recovery())
+  claim @job_requests == @queue.count(request => request.is_for_job())
 
 pub fn Line.new() -> Line { Line {} }
 
 pub fn Line.join(edit self, request: Request) {
   claim @queue == old @queue + [request] and @holder == old @holder
-  claim @was_recovery_last == old @was_recovery_last
+  claim @was_job_last == old @was_job_last
 
   @queue.push(request)
-  if request.is_recovery() { @recovery_requests += 1 }
+  if request.is_for_job() { @job_requests += 1 }
 }
 
 // The ticket that may have the bus now. That's the oldest of the kind that didn't have it last, or
@@ -47,33 +47,32 @@ pub fn Line.next(self, roster: Roster) -> Notify? {
 
 fn Line.next_index(self, roster: Roster) -> Size? {
   if @holder is not none { return none }
-  if @was_recovery_last {
-    @oldest_ready_transfer(roster) else @oldest_recovery_request(roster)
+  if @was_job_last {
+    @oldest_ready_transfer(roster) else @oldest_job_request(roster)
   } else {
-    @oldest_recovery_request(roster) else @oldest_ready_transfer(roster)
+    @oldest_job_request(roster) else @oldest_ready_transfer(roster)
   }
 }
 
-fn Line.oldest_recovery_request(self, roster: Roster) -> Size? {
-  if @recovery_requests == 0 { return none }
-  @queue.find_where(request => request.purpose == :recovery(roster.recoveries))
+fn Line.oldest_job_request(self, roster: Roster) -> Size? {
+  if @job_requests == 0 { return none }
+  @queue.find_where(request => request.purpose == :job(roster.recoveries))
 }
 
 fn Line.oldest_ready_transfer(self, roster: Roster) -> Size? {
-  @queue.find_where(request => request.purpose is :transfer(position) and roster.is_ready(position))
+  @queue.find_where(request => request.purpose is :queued(position) and roster.is_ready(position))
 }
 
 // The rule for holding a request, in terms of what the roster has recorded.
 spec fn is_held_back(request: Request, roster: Roster) -> Bool {
   match request.purpose {
-    :recovery(number) => number != roster.recoveries
-    :transfer(position) =>
-      position >= roster.outcomes.size or roster.outcomes[position] is not :ready
+    :job(number) => number != roster.recoveries
+    :queued(position) => position >= roster.outcomes.size or roster.outcomes[position] is not :ready
   }
 }
 
 spec fn is_same_kind(a: Request, b: Request) -> Bool {
-  (a.purpose is :recovery(_)) == (b.purpose is :recovery(_))
+  (a.purpose is :job(_)) == (b.purpose is :job(_))
 }
 
 // Gives the bus to a ticket if it's next, and returns whether it did.
@@ -89,11 +88,11 @@ pub fn Line.try_start(edit self, ticket: Notify, roster: Roster) -> Bool {
       waiting[at].ticket == ticket
         and not is_held_back(waiting[at], roster)
         and @queue == waiting[..at] + waiting[at + 1..]
-        and @was_recovery_last == (waiting[at].purpose is :recovery(_))
+        and @was_job_last == (waiting[at].purpose is :job(_))
         and (every earlier in waiting[..at] {
           is_held_back(earlier, roster) or not is_same_kind(earlier, waiting[at])
         })
-        and (@was_recovery_last != old @was_recovery_last or every other in waiting {
+        and (@was_job_last != old @was_job_last or every other in waiting {
           is_held_back(other, roster) or is_same_kind(other, waiting[at])
         })
     }
@@ -101,8 +100,8 @@ pub fn Line.try_start(edit self, ticket: Notify, roster: Roster) -> Bool {
 
   index = @next_index(roster) else return false
   if @queue[index].ticket != ticket { return false }
-  @was_recovery_last = @queue.remove(index).is_recovery()
-  if @was_recovery_last { @recovery_requests -= 1 }
+  @was_job_last = @queue.remove(index).is_for_job()
+  if @was_job_last { @job_requests -= 1 }
   @holder = ticket
   true
 }
@@ -115,14 +114,14 @@ pub fn Line.leave(edit self, ticket: Notify) {
     @holder == old @holder and @queue == (old @queue).filter(request => request.ticket != ticket)
   }
 
-  claim @was_recovery_last == old @was_recovery_last
+  claim @was_job_last == old @was_job_last
 
   if @holder == ticket {
     @holder = none
   } else {
     @queue.retain(request => request.ticket != ticket)
-    if @recovery_requests > 0 {
-      @recovery_requests = @queue.count(request => request.is_recovery())
+    if @job_requests > 0 {
+      @job_requests = @queue.count(request => request.is_for_job())
     }
   }
 }

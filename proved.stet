@@ -7,9 +7,9 @@ import ./roster { Roster }
 // Anything that can happen to the queue. A new roster may pause or resume any devices.
 pub type Step = join(Request) | try_start(Notify) | leave(Notify) | set_roster(Roster)
 
-// The longest wait that a recovery's requests have for their turn, or else that queued transfers
-// have. It's measured in the other kind's requests, including one that already had the bus.
-pub fn longest_wait(for_recovery: Bool, steps: [Step]) -> Int {
+// The longest wait that jobs' requests have for the bus, or else that queued transfers have.
+// It's measured in the other kind's requests, including one that already had the bus.
+pub fn longest_wait(for_jobs: Bool, steps: [Step]) -> Int {
   // No backlog holds up a handler, and no handler shuts out the devices that are back.
   claim result <= 1
 
@@ -18,11 +18,11 @@ pub fn longest_wait(for_recovery: Bool, steps: [Step]) -> Int {
   for step in steps {
     invariant 0 <= wait <= 1 and longest <= 1
     invariant if other_has_bus { line.holder is not none }
-    invariant if wait == 1 or other_has_bus { line.was_recovery_last != for_recovery }
+    invariant if wait == 1 or other_has_bus { line.was_job_last != for_jobs }
 
     is_waiting = line.queue.any(request => match request.purpose {
-      :recovery(number) => for_recovery and number == roster.recoveries
-      :transfer(position) => not for_recovery and roster.is_ready(position)
+      :job(number) => for_jobs and number == roster.recoveries
+      :queued(position) => not for_jobs and roster.is_ready(position)
     })
 
     if not is_waiting {
@@ -32,9 +32,9 @@ pub fn longest_wait(for_recovery: Bool, steps: [Step]) -> Int {
     match step {
       :join(request) => line.join(request)
       :try_start(ticket) => {
-        before = count_queued(line, for_recovery)
+        before = count_queued(line, for_jobs)
         if line.try_start(ticket, roster) {
-          other_has_bus = count_queued(line, for_recovery) == before
+          other_has_bus = count_queued(line, for_jobs) == before
           wait = if other_has_bus { wait + 1 } else { 0 }
         }
       }
@@ -51,6 +51,6 @@ pub fn longest_wait(for_recovery: Bool, steps: [Step]) -> Int {
   longest
 }
 
-fn count_queued(line: Line, for_recovery: Bool) -> Int {
-  line.queue.count(request => (request.purpose is :recovery(_)) == for_recovery)
+fn count_queued(line: Line, for_jobs: Bool) -> Int {
+  line.queue.count(request => (request.purpose is :job(_)) == for_jobs)
 }

@@ -28,7 +28,7 @@ pub port Bus {
   transfer(device: Str, request: [u8]) within forever -> replied(List<u8>) | no_answer | line_held
 }
 
-// Each of these has claims that it waits its turn.
+// Each of these has claims that it waits for the bus.
 claim never uses Bus except [Supervisor.transfer, Link.transfer, reset_bus]
 claim never uses Bus.transfer except [Supervisor.transfer, Link.transfer]
 
@@ -171,7 +171,7 @@ pub fn Supervisor.transfer(self, device: Device, request: [u8]) -> List<u8> fail
   // transfer to this device.
   claim Bus.transfer.calls.size <= 1
   claim before Bus.transfer(name, bytes) { name == device.name and bytes == request }
-  claim before Bus.transfer { has_bus(:transfer(device.position)) }
+  claim before Bus.transfer { has_bus(:queued(device.position)) }
   claim has_left_line()
 
   // The caller is told what happened. In particular, it's safe to repeat a withdrawn request.
@@ -181,7 +181,7 @@ pub fn Supervisor.transfer(self, device: Device, request: [u8]) -> List<u8> fail
   }
 
   check_scheduler(@id)
-  queue_and_send(:transfer(device.position), device, request)
+  queue_and_send(:queued(device.position), device, request)
 }
 
 // Says whether a device is ready, or why it's paused. It never waits.
@@ -250,7 +250,7 @@ fn Supervisor.run_recovery(self, job: Job) -> Report fails RecoveryError {
 
   claim if succeeds { Supervisor.give_turns returned result } except [self]
 
-  // It counts as unfinished throughout, so a later job waits for its handlers in turn.
+  // It counts as unfinished throughout, so a later job waits for its handlers to end.
   claim Traffic.end_job never called except [self]
 
   // It gives up only for the reason that it names, and never because a handler failed.
@@ -418,13 +418,13 @@ fn interruption(job: Job) -> Interruption? {
 
 fn reset_bus(job: Job) -> Bool {
   // No transfer can be under way during the reset.
-  claim before Bus.reset { has_bus(:recovery(job.recovery)) }
+  claim before Bus.reset { has_bus(:job(job.recovery)) }
   claim has_left_line()
 
   claim Bus.reset.calls.size <= 1
   claim result == (Bus.reset returned :done)
 
-  place = join_line(:recovery(job.recovery)) catch _ { return false }
+  place = join_line(:job(job.recovery)) catch _ { return false }
   place.wait_for_bus() catch _ { return false }
   outcome = Bus.reset()
   let_others_run()  // As with a transfer, the call may have held the core.
@@ -470,7 +470,7 @@ pub fn Link.transfer(self, request: [u8]) -> List<u8> fails TransferError uses B
   // The request is sent at most once, to the handler's own device, and only while it has the bus.
   claim Bus.transfer.calls.size <= 1
   claim before Bus.transfer(name, bytes) { name == @device.name and bytes == request }
-  claim before Bus.transfer { has_bus(:recovery(@recovery)) }
+  claim before Bus.transfer { has_bus(:job(@recovery)) }
   claim has_left_line()
 
   // The handler is told what happened, so it can't take a lost request for a successful one.
@@ -480,7 +480,7 @@ pub fn Link.transfer(self, request: [u8]) -> List<u8> fails TransferError uses B
   }
 
   check_scheduler(@device.owner)
-  queue_and_send(:recovery(@recovery), @device, request)
+  queue_and_send(:job(@recovery), @device, request)
 }
 
 // What each failure tells the caller of a transfer.
@@ -502,7 +502,7 @@ fn queue_and_send(purpose: Purpose, device: Device, request: [u8]) -> List<u8> f
   // A handler's is watched while it waits too. Other tasks may run as the watch starts, so it's
   // already in the queue by then, to keep its place, and doesn't yet have the bus, which a recovery
   // must be able to deny it.
-  outlasts_recoveries = purpose is :transfer(_)
+  outlasts_recoveries = purpose is :queued(_)
   if outlasts_recoveries { place.wait_for_bus() }
   cancel_if_stopped(:transfer(Traffic.latest_recovery()), () => {
     if not outlasts_recoveries { place.wait_for_bus() }

@@ -18,8 +18,8 @@ pub port type Scheduler {
   // The handler that's running, if there is one.
   turn: Turn? = none,
 
-  // This is woken whenever a recovery begins, a job ends or a handler is abandoned.
-  recovery_changed: Notify,
+  // This is woken whenever a recovery begins, any job ends or a job's handler is abandoned.
+  jobs_changed: Notify,
 }
   // Only a recovery or a suspension pauses a device, and only a handler's result resumes one.
   claim every method except [add, begin_recovery, suspend, record] {
@@ -35,8 +35,8 @@ pub port type Scheduler {
   claim every method except [add] { @roster.devices == old @roster.devices }
   claim every method except [join, try_start, leave] { identical(@line, old @line) }
 
-  // Only a request that gets the bus takes a turn.
-  claim every method except [try_start] { @line.was_recovery_last == old @line.was_recovery_last }
+  // Only a request that gets the bus changes which kind goes next.
+  claim every method except [try_start] { @line.was_job_last == old @line.was_job_last }
 
   // A job that's still running is never forgotten, or the next would start under it.
   claim every method except [begin_recovery, begin_restore, end_job] {
@@ -93,7 +93,7 @@ data Turn {
 }
 
 pub fn Scheduler.new() -> Scheduler uses tasks {
-  Scheduler { roster: Roster.new(), line: Line.new(), recovery_changed: Notify.new() }
+  Scheduler { roster: Roster.new(), line: Line.new(), jobs_changed: Notify.new() }
 }
 
 // Nothing waits on this. It's a Notify because each new one differs from every other.
@@ -129,12 +129,12 @@ internal fn Scheduler.begin_recovery(edit self) -> Job uses tasks {
   // Every device is paused, and the tasks that this makes obsolete are told.
   claim result.recovery == @roster.recoveries and result.recovery == old @roster.recoveries + 1
   claim every position: Size { not @roster.is_ready(position) }
-  claim wake(@recovery_changed) called
+  claim wake(@jobs_changed) called
   claim @unfinished == old @unfinished + [result] and not (old @unfinished).has(result)
 
   job = Job { recovery: @roster.begin_recovery(), restore: @restores }
   @unfinished.push(job)
-  wake(@recovery_changed)
+  wake(@jobs_changed)
   @wake_next()
   job
 }
@@ -156,12 +156,12 @@ internal fn Scheduler.begin_restore(edit self, root: Size) -> Job {
 }
 
 internal fn Scheduler.end_job(edit self, job: Job) uses tasks {
-  claim wake(@recovery_changed) called
+  claim wake(@jobs_changed) called
   claim @unfinished == (old @unfinished).filter(each => each != job)
 
   @unfinished.retain(each => each != job)
   @discard_turn(job)
-  wake(@recovery_changed)
+  wake(@jobs_changed)
 }
 
 internal fn Scheduler.must_stop(self, work: Work) -> Bool {
@@ -171,7 +171,7 @@ internal fn Scheduler.must_stop(self, work: Work) -> Bool {
   }
 }
 
-internal fn Scheduler.recovery_changes(self) -> Notify { @recovery_changed }
+internal fn Scheduler.job_changes(self) -> Notify { @jobs_changed }
 
 internal fn Scheduler.is_superseded(self, recovery: Int) -> Bool {
   claim if recovery < @roster.recoveries { result }
@@ -201,7 +201,7 @@ internal fn Scheduler.suspend(edit self, root: Size) uses tasks {
   // A handler that's running is abandoned if it's in the branch, and is otherwise left alone.
   claim if old @turn is some(was) and was.job.recovery == @roster.recoveries {
     if is_in_branch(@roster.devices, was.position, root) {
-      @turn == Turn { ..was, is_abandoned: true } and wake(@recovery_changed) called
+      @turn == Turn { ..was, is_abandoned: true } and wake(@jobs_changed) called
     } else {
       @turn == was
     }
@@ -212,7 +212,7 @@ internal fn Scheduler.suspend(edit self, root: Size) uses tasks {
   // A running handler's device was due, and only stops being so if it's in the branch.
   if edit @turn is some(turn) and not @roster.is_due(turn.position) {
     turn.is_abandoned = true
-    wake(@recovery_changed)
+    wake(@jobs_changed)
   }
 
   @wake_next()
@@ -335,7 +335,7 @@ internal fn Scheduler.try_start(edit self, ticket: Notify) -> Bool {
   claim if result {
     old @line.holder is none and @line.holder == ticket and any request in old @line.queue {
       request.ticket == ticket
-        and (request.purpose is not :transfer(position) or @roster.is_ready(position))
+        and (request.purpose is not :queued(position) or @roster.is_ready(position))
     }
   }
 
@@ -343,7 +343,7 @@ internal fn Scheduler.try_start(edit self, ticket: Notify) -> Bool {
   claim if result {
     any request in old @line.queue {
       request.ticket == ticket
-        and (request.purpose is not :transfer(position) or not @roster.is_out_of_service(position))
+        and (request.purpose is not :queued(position) or not @roster.is_out_of_service(position))
     }
   }
 
@@ -351,7 +351,7 @@ internal fn Scheduler.try_start(edit self, ticket: Notify) -> Bool {
   claim if result {
     any request in old @line.queue {
       request.ticket == ticket
-        and (request.purpose is not :recovery(number) or number == @roster.recoveries)
+        and (request.purpose is not :job(number) or number == @roster.recoveries)
     }
   }
 
@@ -406,7 +406,7 @@ unique type Place { ticket: Notify, purpose: Purpose } cleanup Traffic.leave(tic
 // Fails with `:withdrawn` if the request could never have the bus.
 fn join_line(purpose: Purpose) -> Place fails TransferError {
   fail_if_canceled(TransferError.withdrawn)
-  if purpose is :recovery(number) and Traffic.is_superseded(number) {
+  if purpose is :job(number) and Traffic.is_superseded(number) {
     let_others_run()  // A shielded handler that keeps retrying would otherwise never wait.
     fail :withdrawn
   }
@@ -424,13 +424,13 @@ fn Place.wait_for_bus(self) fails TransferError {
   }
 }
 
-// A canceled caller doesn't take the bus, which would use up its kind's turn. Nor does a handler
-// whose cancel is on its way.
+// A canceled caller doesn't take the bus, since the other kind would then go next. Nor does a
+// handler whose cancel is on its way.
 fn may_take_bus(purpose: Purpose) -> Bool {
-  not tasks.is_canceled() and not (purpose is :recovery(_) and Traffic.is_cancel_on_its_way())
+  not tasks.is_canceled() and not (purpose is :job(_) and Traffic.is_cancel_on_its_way())
 }
 
-// Turns away a caller that's already canceled or out of time. Any other goes straight on, to join
+// Refuses a caller that's already canceled or out of time. Any other goes straight on, to join
 // the queue or pause the devices before another task can send anything.
 fn fail_if_canceled<E: Owned>(take error: E) fails E {
   if not tasks.is_canceled() { return }
@@ -465,7 +465,7 @@ unique type JobInProgress { job: Job } cleanup Traffic.end_job(job)
 
 // Returns false if the caller is canceled or runs out of time first.
 fn wait_for_earlier_jobs(job: Job) -> Bool {
-  Traffic.recovery_changes().wait_until(() => Traffic.may_run(job))
+  Traffic.job_changes().wait_until(() => Traffic.may_run(job))
 }
 
 // What may have to be stopped partway. A transfer has the number of the latest recovery before it.
@@ -474,7 +474,7 @@ internal type Work = job(Job) | transfer(Int)
 // Calls `run`, while another task watches, and cancels its waits as soon as the work must stop.
 fn cancel_if_stopped<R, E>(work: Work, run: fn() -> R fails E) -> R fails E {
   tasks.cancel_when(run, () => {
-    _ = Traffic.recovery_changes().wait_until(() => Traffic.must_stop(work))
+    _ = Traffic.job_changes().wait_until(() => Traffic.must_stop(work))
 
     // However that wait ended, `run` is now canceled or over.
     if work is :job(job) { Traffic.note_canceled(job) }
