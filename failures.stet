@@ -1,5 +1,11 @@
-// The ways that a transfer can fail, the reasons that a device can stay paused, and what can stop
-// the handlers from being run.
+// The ways that the package's calls and handlers can fail, and the reasons that a device can stay
+// paused. Users get these through reinit.stet.
+
+pub data DuplicateName { name: Text }
+
+pub DuplicateName is Shown {
+  fn text(self) -> Text { "a device called {@name} is already registered" }
+}
 
 pub type TransferError =
   | no_answer    // The device didn't respond.
@@ -17,6 +23,9 @@ pub TransferError is Shown {
     }
   }
 }
+
+// What a handler fails with if the device answers, but can't be set up.
+pub data HandlerFailed { reason: Text }
 
 pub type PauseReason =
   | transfer_failed(TransferError)  // One of its handler's transfers failed.
@@ -37,6 +46,23 @@ pub PauseReason is Shown {
   }
 }
 
+// Why a recovery didn't finish. The devices that it hadn't resumed stay paused.
+pub type RecoveryError =
+  | reset_failed
+  | superseded  // Another recovery has started, and takes over.
+  | canceled    // Its caller was canceled or ran out of time.
+
+pub RecoveryError is Shown {
+  fn text(self) -> Text {
+    match self {
+      :reset_failed => "the bus couldn't be reset"
+      :superseded => "another recovery has started"
+      :canceled => "the recovery was canceled"
+    }
+  }
+}
+
+// Why a recovery or a restore had to stop. A restore fails in no other way.
 pub type Interruption =
   | superseded  // A recovery has started since, and takes over.
   | canceled    // Its caller was canceled or ran out of time.
@@ -48,4 +74,9 @@ pub Interruption is Shown {
       :canceled => "its caller gave up"
     }
   }
+}
+
+pub table recovery_error(interruption: Interruption) -> RecoveryError {
+  :superseded => :superseded
+  :canceled   => :canceled
 }

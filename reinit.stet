@@ -7,13 +7,16 @@ part scheduler
 
 import runs
 import tasks { Notify }
-import ./failures { Interruption }
+import ./failures { Interruption, recovery_error }
 import ./line { Line, Purpose, Request }
 import ./roster { Entry, Roster, is_in_branch, suspension_covers_branch }
 
+pub type DuplicateName = failures.DuplicateName
 pub type TransferError = failures.TransferError
-pub type PauseReason = failures.PauseReason
+pub type HandlerFailed = failures.HandlerFailed
+pub type RecoveryError = failures.RecoveryError
 pub type RestoreError = Interruption
+pub type PauseReason = failures.PauseReason
 pub type DeviceState = roster.DeviceState
 
 // The hardware, which the daemon provides in its own protocol. It gets one call at a time, and sets
@@ -54,9 +57,6 @@ pub shared port Traffic = Scheduler
 // driver's own ports.
 pub type Handler = later fn(Link) fails TransferError | HandlerFailed
 
-// What a handler fails with if the device answers, but can't be set up.
-pub data HandlerFailed { reason: Text }
-
 // A registered device. Use it only with the Supervisor that it came from.
 pub type Device { pub readonly name: Text, owner: SupervisorId, position: Size }
 
@@ -80,28 +80,6 @@ type Driver { device: Device, handler: Handler }
 // in the order of registration. The resumed ones are all that are ready, even if they already were.
 pub data Report { resumed: List<Text>, paused: List<Paused> }
 pub data Paused { name: Text, reason: PauseReason }
-
-pub data DuplicateName { name: Text }
-
-pub DuplicateName is Shown {
-  fn text(self) -> Text { "a device called {@name} is already registered" }
-}
-
-// Why a recovery didn't finish. The devices that it hadn't resumed stay paused.
-pub type RecoveryError =
-  | reset_failed
-  | superseded  // Another recovery has started, and takes over.
-  | canceled    // Its caller was canceled or ran out of time.
-
-pub RecoveryError is Shown {
-  fn text(self) -> Text {
-    match self {
-      :reset_failed => "the bus couldn't be reset"
-      :superseded => "another recovery has started"
-      :canceled => "the recovery was canceled"
-    }
-  }
-}
 
 // Calls `work` with a Supervisor that has no devices yet. Its handlers are kept until `work` ends.
 pub fn supervise<R: Owned, E>(work: scope fn(edit Supervisor) -> R fails E) -> R fails E
@@ -270,11 +248,6 @@ fn Supervisor.run_recovery(self, job: Job) -> Report fails RecoveryError {
 
   everything = List.filled_by(@drivers.size, position => Size(position))
   @give_turns(job, everything, Traffic.run_order(everything)) catch e { fail recovery_error(e) }
-}
-
-table recovery_error(interruption: Interruption) -> RecoveryError {
-  :superseded => :superseded
-  :canceled   => :canceled
 }
 
 // Lifts a device's own suspension, and sets up whatever is paused in its branch, without a reset.
