@@ -1,3 +1,5 @@
+// The state that a bus's tasks share. Nothing here waits.
+
 part of reinit
 
 // The state behind the Traffic port. Handlers can't be kept in shared state, so they stay in the
@@ -107,11 +109,6 @@ internal fn Scheduler.attach(edit self) -> SupervisorId? uses tasks {
 }
 
 internal fn Scheduler.is_owned_by(self, id: SupervisorId) -> Bool { @owner == id }
-
-// Another Scheduler wouldn't know which devices are paused, or who has the bus.
-fn check_scheduler(owner: SupervisorId) {
-  if not Traffic.is_owned_by(owner) { panic("Traffic isn't this Supervisor's Scheduler") }
-}
 
 internal fn Scheduler.add(edit self, name: Str, mux: Size?, is_urgent: Bool) uses tasks {
   claim @roster.devices == old @roster.devices + [Entry { name, mux, is_urgent }]
@@ -399,84 +396,3 @@ fn Scheduler.wake_next(self) {
 
 // A claim can't name the calls of `wake_all`, so they all go through here.
 fn wake(waiters: Notify) { waiters.wake_all() }
-
-// A place in the queue, and then the use of the bus. It's given up however its task ends.
-unique type Place { ticket: Notify, purpose: Purpose } cleanup Traffic.leave(ticket)
-
-// Fails with `:withdrawn` if the request could never have the bus.
-fn join_line(purpose: Purpose) -> Place fails TransferError {
-  fail_if_canceled(TransferError.withdrawn)
-  if purpose is :job(number) and Traffic.is_superseded(number) {
-    let_others_run()  // A shielded handler that keeps retrying would otherwise never wait.
-    fail :withdrawn
-  }
-
-  place = Place { ticket: Notify.new(), purpose }
-  Traffic.join(place.ticket, purpose)
-  place
-}
-
-// The bus is then the caller's until it drops its place. Fails with `:withdrawn` if the caller is
-// canceled or runs out of time first.
-fn Place.wait_for_bus(self) fails TransferError {
-  if not @ticket.wait_until(() => may_take_bus(@purpose) and Traffic.try_start(@ticket)) {
-    fail :withdrawn
-  }
-}
-
-// A canceled caller doesn't take the bus, since the other kind would then go next. Nor does a
-// handler whose cancel is on its way.
-fn may_take_bus(purpose: Purpose) -> Bool {
-  not tasks.is_canceled() and not (purpose is :job(_) and Traffic.is_cancel_on_its_way())
-}
-
-// Refuses a caller that's already canceled or out of time. Any other goes straight on, to join
-// the queue or pause the devices before another task can send anything.
-fn fail_if_canceled<E: Owned>(take error: E) fails E {
-  if not tasks.is_canceled() { return }
-
-  // A refusal counts as a wait, as it does in std, so a loop that retries can't hog the core.
-  // Unlike `let_others_run`, this usually returns at once, and needs none of the caller's time for
-  // cleanups.
-  _ = tasks.may_wait()
-  fail error
-}
-
-// Gives way to the tasks that are ready or due, and takes no time if there are none. Without the
-// shield, a caller that's out of time would go straight on.
-fn let_others_run() { _ = as_cleanup(() => tasks.sleep(0s)) }
-
-// The caller queued for this purpose, was given the bus, and hasn't given it up.
-spec fn has_bus(wanted: Purpose) -> Bool {
-  any Traffic.join(ticket, purpose) returned _ {
-    purpose == wanted
-      and Traffic.try_start(ticket) returned true
-      and Traffic.leave(ticket) never called
-  }
-}
-
-// The caller has given up the bus, or its place in the queue, so nobody is stuck behind it.
-spec fn has_left_line() -> Bool {
-  after Traffic.join(ticket, _) returned _ { Traffic.leave(ticket) called }
-}
-
-// Counts a job as unfinished until it's dropped, however its task ends.
-unique type JobInProgress { job: Job } cleanup Traffic.end_job(job)
-
-// Returns false if the caller is canceled or runs out of time first.
-fn wait_for_earlier_jobs(job: Job) -> Bool {
-  Traffic.job_changes().wait_until(() => Traffic.may_run(job))
-}
-
-// What may have to be stopped partway. A transfer has the number of the latest recovery before it.
-internal type Work = job(Job) | transfer(Int)
-
-// Calls `run`, while another task watches, and cancels its waits as soon as the work must stop.
-fn cancel_if_stopped<R, E>(work: Work, run: fn() -> R fails E) -> R fails E {
-  tasks.cancel_when(run, () => {
-    _ = Traffic.job_changes().wait_until(() => Traffic.must_stop(work))
-
-    // However that wait ended, `run` is now canceled or over.
-    if work is :job(job) { Traffic.note_canceled(job) }
-  })
-}
