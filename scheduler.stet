@@ -327,29 +327,21 @@ internal fn Scheduler.join(edit self, ticket: Notify, purpose: Purpose) {
   @line.join(Request { ticket, purpose })
 }
 
+// No reset or handler's transfer may have the bus once a newer recovery has started. No queued
+// transfer may while its device is paused, or is anywhere in a suspended branch.
+spec fn Scheduler.allows(self, purpose: Purpose) -> Bool {
+  match purpose {
+    :job(recovery) => recovery == @roster.recoveries
+    :queued(position) => @roster.is_ready(position) and not @roster.is_out_of_service(position)
+  }
+}
+
 internal fn Scheduler.try_start(edit self, ticket: Notify) -> Bool {
-  // Nothing gets a bus that's in use, and no queued transfer gets it while its device is paused.
+  // Nothing gets a bus that's in use, or that it isn't allowed.
   claim if result {
-    old @line.holder is none and @line.holder == ticket and any request in old @line.queue {
-      request.ticket == ticket
-        and (request.purpose is not :queued(position) or @roster.is_ready(position))
-    }
-  }
-
-  // Nor does one get it anywhere in a suspended branch.
-  claim if result {
-    any request in old @line.queue {
-      request.ticket == ticket
-        and (request.purpose is not :queued(position) or not @roster.is_out_of_service(position))
-    }
-  }
-
-  // No reset or handler's transfer gets it once a newer recovery has started.
-  claim if result {
-    any request in old @line.queue {
-      request.ticket == ticket
-        and (request.purpose is not :job(number) or number == @roster.recoveries)
-    }
+    old @line.holder is none
+      and @line.holder == ticket
+      and any request in old @line.queue { request.ticket == ticket and @allows(request.purpose) }
   }
 
   // The ticket that was woken does get it.
