@@ -74,9 +74,9 @@ fn Supervisor.give_turns(self, job: Job, positions: [Size], order: [Size]) -> Re
   loop {
     finished = cancel_if_stopped(:job(job), () => {
       while done < order.size {
-        was_abandoned = @give_turn(job, order[done])
+        end = @give_turn(job, order[done])
         done += 1
-        if was_abandoned { return none }
+        if end is :abandoned { return none }
       }
 
       if interruption(job) is some(error) { fail error }
@@ -87,8 +87,13 @@ fn Supervisor.give_turns(self, job: Job, positions: [Size], order: [Size]) -> Re
   }
 }
 
-// Runs a device's handler if it's due. Returns whether a suspension abandoned the handler.
-fn Supervisor.give_turn(self, job: Job, position: Size) -> Bool fails Interruption {
+type TurnEnd =
+  | skipped    // The device wasn't due, so its handler wasn't called.
+  | recorded   // Its handler succeeded or failed, and that counts.
+  | abandoned  // A suspension canceled its handler, whose result doesn't count.
+
+// Runs a device's handler if it's due.
+fn Supervisor.give_turn(self, job: Job, position: Size) -> TurnEnd fails Interruption {
   // The handler runs once if the device is due, and only while no recovery has taken over.
   claim before Supervisor.run_handler(_, running, due) {
     running == job
@@ -121,19 +126,19 @@ fn Supervisor.give_turn(self, job: Job, position: Size) -> Bool fails Interrupti
   } except [self]
 
   if interruption(job) is some(error) { fail error }
-  if not Traffic.begin_turn(job, position) { return false }
+  if not Traffic.begin_turn(job, position) { return :skipped }
   failure = @run_handler(job, position)
 
   // This comes first, since the suspension's cancel would pass for the caller's.
   if Traffic.is_abandoned(job) {
     Traffic.discard_turn(job)
-    return true
+    return :abandoned
   }
 
   // A cancel cuts a handler's waits short, so it may have returned before its device was ready.
   if interruption(job) is some(error) { fail error }
   Traffic.record(job, position, failure)
-  false
+  :recorded
 }
 
 // Returns none if the handler succeeds.
