@@ -5,11 +5,6 @@ part of reinit
 // Counts a job as unfinished until it's dropped, however its task ends.
 unique type JobInProgress { job: Job } cleanup Traffic.end_job(job)
 
-// Returns false if the caller is canceled or runs out of time first.
-fn wait_for_earlier_jobs(job: Job) -> Bool {
-  Traffic.job_changes().wait_until(() => Traffic.may_run(job))
-}
-
 fn Supervisor.run_recovery(self, job: Job) -> Report fails RecoveryError {
   // The bus is reset once, after every earlier job has ended, so nothing wipes a device again.
   claim before Bus.reset {
@@ -17,12 +12,11 @@ fn Supervisor.run_recovery(self, job: Job) -> Report fails RecoveryError {
   } except [self]
 
   // After the reset, every device gets its turn, in the run order.
-  claim before Supervisor.give_turns(_, running, positions, order) {
+  claim before Supervisor.give_turns(_, running, positions) {
     Bus.reset returned :done
       and Supervisor.give_turns never called
       and running == job
       and positions == range_list(0, @drivers.size)
-      and Traffic.run_order(positions) returned order
   } except [self]
 
   claim if succeeds { Supervisor.give_turns returned result } except [self]
@@ -37,41 +31,66 @@ fn Supervisor.run_recovery(self, job: Job) -> Report fails RecoveryError {
     interruption returned some(:canceled) or wait_for_earlier_jobs returned false
   } except [self]
 
-  cancel_if_stopped(:job(job), () => {
-    // An earlier job's handler could otherwise write to its device after this reset.
-    if not wait_for_earlier_jobs(job) { fail recovery_error(interruption(job) else :canceled) }
+  @run_job(job, () => {
     if not reset_bus(job) {
       fail interruption(job).map(recovery_error) else :reset_failed
     }
-  })
 
-  everything = List.filled_by(@drivers.size, position => Size(position))
-  @give_turns(job, everything, Traffic.run_order(everything)) catch e { fail recovery_error(e) }
+    List.filled_by(@drivers.size, position => Size(position))
+  }) catch Interruption(e) {
+    fail recovery_error(e)
+  }
 }
 
-// Gives each of these devices one turn, in the order that's given, and then reports on them.
-fn Supervisor.give_turns(self, job: Job, positions: [Size], order: [Size]) -> Report
-    fails Interruption {
-  // No other device gets a turn, even if it stops early.
+// Waits for every earlier job to end, and then gives turns to the devices that `begin` returns.
+// An earlier job's handler could otherwise run beside this one's, or write after its reset.
+fn Supervisor.run_job<E>(self, job: Job, begin: fn() -> List<Size> fails E) -> Report
+    fails Interruption | E {
+  positions = cancel_if_stopped(:job(job), () => {
+    if not wait_for_earlier_jobs(job) { fail interruption(job) else :canceled }
+    begin()
+  })
+
+  @give_turns(job, positions)
+}
+
+// Returns false if the caller is canceled or runs out of time first.
+fn wait_for_earlier_jobs(job: Job) -> Bool {
+  Traffic.job_changes().wait_until(() => Traffic.may_run(job))
+}
+
+// Gives each of these devices one turn, in the run order, and then reports on them.
+fn Supervisor.give_turns(self, job: Job, positions: [Size]) -> Report fails Interruption {
+  // The order is worked out once, and no other device gets a turn, even if it stops early.
+  claim Traffic.run_order.calls.size <= 1 except [self]
   claim before Traffic.begin_turn(running, due) {
-    running == job and order.get(Traffic.begin_turn.calls.size) == due
+    running == job
+      and last Traffic.run_order(positions) returned order
+      and order.get(Traffic.begin_turn.calls.size) == due
   } except [self]
 
   claim if succeeds {
-    Traffic.begin_turn.calls.map(call => call.args.position) == order
+    last Traffic.run_order(positions) returned order
+      and Traffic.begin_turn.calls.map(call => call.args.position) == order
   } except [self]
 
   // The report is taken after the last turn, and before any newer recovery.
   claim if succeeds { Traffic.report(positions) returned result } except [self]
   claim before Traffic.report {
-    Traffic.begin_turn.calls.size == order.size
+    last Traffic.run_order(positions) returned order
+      and Traffic.begin_turn.calls.size == order.size
       and last Traffic.is_superseded(job.recovery) returned false
   } except [self]
+
+  order = Traffic.run_order(positions)
 
   // A cancel can't be taken back, so an abandoned handler ends one pass of this loop. The turns
   // don't get a pass each, since that would let a queued transfer in ahead of the next handler.
   var done = 0
   loop {
+    invariant 0 <= done <= order.size and Traffic.begin_turn.calls.size == done
+    invariant Traffic.begin_turn.calls.map(call => call.args.position) == order[..done]
+
     finished = cancel_if_stopped(:job(job), () => {
       while done < order.size {
         end = @give_turn(job, order[done])

@@ -221,13 +221,12 @@ pub fn Supervisor.restore(self, device: Device) -> Report fails RestoreError use
   claim after Traffic.begin_restore returned own { Traffic.end_job(own) called } except [self]
 
   // It gives turns to that branch alone, after every earlier job has ended and before it ends.
-  claim before Supervisor.give_turns(_, running, positions, order) {
+  claim before Supervisor.give_turns(_, running, positions) {
     Traffic.begin_restore returned running
       and Traffic.may_run(running) returned true
       and Traffic.end_job never called
       and Supervisor.give_turns never called
       and Traffic.branch(device.position) returned positions
-      and Traffic.run_order(positions) returned order
   } except [self]
 
   claim if succeeds { Supervisor.give_turns returned result } except [self]
@@ -244,13 +243,7 @@ pub fn Supervisor.restore(self, device: Device) -> Report fails RestoreError use
   fail_if_canceled(RestoreError.canceled)
 
   restore = JobInProgress { job: Traffic.begin_restore(device.position) }
-  job = restore.job
-  cancel_if_stopped(:job(job), () => {
-    if not wait_for_earlier_jobs(job) { fail interruption(job) else :canceled }
-  })
-
-  branch = Traffic.branch(device.position)
-  @give_turns(job, branch, Traffic.run_order(branch))
+  @run_job(restore.job, () => Traffic.branch(device.position))
 }
 
 // Sends a request to the device that's being set up, and returns its reply. Once a newer recovery

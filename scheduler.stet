@@ -251,8 +251,9 @@ internal fn Scheduler.begin_turn(edit self, job: Job, position: Size) -> Bool {
 }
 
 internal fn Scheduler.is_abandoned(self, job: Job) -> Bool {
-  claim result == any position: Size, is_canceled: Bool {
-    @turn == Turn { job, position, is_abandoned: true, is_canceled }
+  claim result == any position: Size {
+    @turn == Turn { job, position, is_abandoned: true, is_canceled: false }
+      or @turn == Turn { job, position, is_abandoned: true, is_canceled: true }
   }
 
   @turn is some(turn) and turn.job == job and turn.is_abandoned
