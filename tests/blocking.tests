@@ -3,10 +3,9 @@
 
 import reinit { Bus, Device, Report, Supervisor, supervise }
 import tasks
-import ./greenhouse {
-  HandlerCalls, Handlers, all_four, at, back_to_back, register_greenhouse, suspended,
-}
-import ./timed_bus { BlockingBus, Slots, Timeline }
+import ./helpers/buses { BlockingBus }
+import ./helpers/greenhouse { HandlerCalls, Handlers, all_four, register_greenhouse, suspended }
+import ./helpers/timeline { Slots, Timeline, at, back_to_back }
 
 with reinit, Timeline = Slots.new(), Handlers = HandlerCalls.new()
 

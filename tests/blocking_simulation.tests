@@ -3,8 +3,8 @@
 
 import reinit { Bus, Device, Supervisor, supervise }
 import tasks
-import ./greenhouse { sleep_until }
-import ./timed_bus { BlockingBus, Slots, Timeline }
+import ./helpers/buses { BlockingBus }
+import ./helpers/timeline { Slots, Timeline, sleep_until }
 
 with reinit, Timeline = Slots.new()
 

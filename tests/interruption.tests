@@ -3,7 +3,9 @@
 import reinit { Bus, Link, Supervisor, supervise }
 import sim
 import tasks { Notify }
-import ./rig { configure, register_rig, settle, setup, year }
+import ./helpers/buses { FailingReset, SlowReset, SlowTransfers }
+import ./helpers/rig { configure, register_rig, setup }
+import ./helpers/timeline { settle, year }
 
 with reinit
 
@@ -178,20 +180,6 @@ test "a recovery that a handler's panic stops doesn't block the next one" {
   })
 }
 
-// A bus whose reset takes a minute, and can't be canceled.
-type SlowReset {}
-
-SlowReset is Bus {
-  fn reset(self) -> Bus.reset {
-    tasks.uncanceled(1h, () => {
-      _ = tasks.sleep(1m)
-      Bus.reset()
-    })
-  }
-
-  forward transfer
-}
-
 test "a recovery that's superseded during its reset runs no handler, and gives no report" {
   names = each(List<Text>(), ["valve"])
   with Bus = SlowReset {} {
@@ -202,17 +190,6 @@ test "a recovery that's superseded during its reset runs no handler, and gives n
   }
 
   expect Bus.events[..2] == [:reset, :reset] and Bus.events.size == 2 + names.size
-}
-
-// A bus whose reset takes a minute, and then fails.
-type FailingReset {}
-
-FailingReset is Bus {
-  fn reset(self) -> Bus.reset {
-    if tasks.sleep(1m) is :woke { :failed } else { :canceled }
-  }
-
-  forward transfer
 }
 
 test "a reset that's cut off isn't reported as one that failed" {
@@ -228,20 +205,6 @@ test "a reset that's cut off isn't reported as one that failed" {
       )
     })
   }
-}
-
-// A bus whose transfers take a minute, and can't be canceled.
-type SlowTransfers {}
-
-SlowTransfers is Bus {
-  fn transfer(self, device: Str, request: [u8]) -> Bus.transfer {
-    tasks.uncanceled(1h, () => {
-      _ = tasks.sleep(1m)
-      Bus.transfer(device, request)
-    })
-  }
-
-  forward reset
 }
 
 test "a recovery keeps the first transfer in the queue, and withdraws a shielded handler's behind it" {

@@ -3,7 +3,7 @@
 import reinit { Bus, BusEvent, Device, Scheduler, Traffic, supervise }
 import sim
 import tasks
-import ./rig { configure, register_rig }
+import ./helpers/rig { configure, register_rig }
 
 with reinit
 

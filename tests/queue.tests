@@ -2,7 +2,9 @@
 
 import reinit { Bus, supervise }
 import tasks
-import ./rig { configure, register_rig, settle, setup, year }
+import ./helpers/buses { SlowValve }
+import ./helpers/rig { configure, register_rig, setup }
+import ./helpers/timeline { settle, year }
 
 with reinit
 
@@ -126,21 +128,6 @@ test "a caller that's out of time is told that nothing was sent, even if the bus
 
     expect Bus.events.is_empty()
   })
-}
-
-// A bus on which the valve takes a year to answer anything but its setup, unless it's cut off.
-type SlowValve {}
-
-SlowValve is Bus {
-  fn transfer(self, device: Str, request: [u8]) -> Bus.transfer {
-    if device == "valve" and request != setup and tasks.sleep(year) is not :woke {
-      return :canceled
-    }
-
-    Bus.transfer(device, request)
-  }
-
-  forward reset
 }
 
 test "a resumed device's transfer isn't cut off when a later handler needs the bus, or ends" {

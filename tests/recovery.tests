@@ -4,7 +4,7 @@ import reinit {
   Bus, BusEvent, Device, DuplicateName, HandlerFailed, Paused, Report, TransferError, supervise,
 }
 import tasks
-import ./rig { configure, register_rig, setup }
+import ./helpers/rig { configure, register_rig, setup }
 
 with reinit
 

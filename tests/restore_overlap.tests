@@ -3,11 +3,10 @@
 import reinit { Bus, BusEvent, Report, supervise }
 import sim
 import tasks
-import ./greenhouse {
-  HandlerCalls, Handlers, all_four, at, back_to_back, register_greenhouse, sleep_until, suspended,
-}
-import ./rig { configure, register_rig, setup }
-import ./timed_bus { Slots, TimedBus, Timeline }
+import ./helpers/buses { TimedBus }
+import ./helpers/greenhouse { HandlerCalls, Handlers, all_four, register_greenhouse, suspended }
+import ./helpers/rig { configure, register_rig, setup }
+import ./helpers/timeline { Slots, Timeline, at, back_to_back }
 
 with reinit, Timeline = Slots.new(), Handlers = HandlerCalls.new()
 

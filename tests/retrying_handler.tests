@@ -2,8 +2,9 @@
 
 import reinit { Bus, Link, Paused, Report, Supervisor, supervise }
 import tasks
-import ./greenhouse { at, suspended }
-import ./timed_bus { Slots, TimedBus, Timeline }
+import ./helpers/buses { TimedBus }
+import ./helpers/greenhouse { suspended }
+import ./helpers/timeline { Slots, Timeline, at }
 
 with reinit, Timeline = Slots.new()
 

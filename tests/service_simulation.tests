@@ -6,8 +6,9 @@ import reinit {
   TransferError, supervise,
 }
 import tasks
-import ./model { Devices, Model }
-import ./timed_bus { Slots, TimedBus, Timeline }
+import ./helpers/buses { TimedBus }
+import ./helpers/state_model { Devices, Model }
+import ./helpers/timeline { Slots, Timeline }
 
 with reinit, Timeline = Slots.new(), Model = Devices.new()
 

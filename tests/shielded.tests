@@ -2,8 +2,9 @@
 
 import reinit { Bus, Device, Link, Report, Supervisor, TransferError, supervise }
 import tasks { Notify }
-import ./greenhouse { at, back_to_back, sleep_until, suspended }
-import ./timed_bus { Slot, Slots, TimedBus, Timeline }
+import ./helpers/buses { TimedBus }
+import ./helpers/greenhouse { suspended }
+import ./helpers/timeline { Slot, Slots, Timeline, at, back_to_back, sleep_until }
 
 with reinit, Timeline = Slots.new(), Failures = FailureLog {}
 

@@ -2,10 +2,9 @@
 
 import reinit { Bus, Device, Link, Report, Supervisor, supervise }
 import tasks
-import ./greenhouse {
-  HandlerCalls, Handlers, back_to_back, register_greenhouse, sleep_until, suspended,
-}
-import ./timed_bus { Slots, TimedBus, Timeline }
+import ./helpers/buses { TimedBus }
+import ./helpers/greenhouse { HandlerCalls, Handlers, register_greenhouse, suspended }
+import ./helpers/timeline { Slots, Timeline, back_to_back, sleep_until }
 
 with reinit, Timeline = Slots.new(), Handlers = HandlerCalls.new()
 

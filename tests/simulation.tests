@@ -4,9 +4,8 @@
 import reinit {
   Bus, BusEvent, Device, HandlerFailed, Paused, Report, Supervisor, TransferError, supervise,
 }
-import sim
 import tasks
-import ./order_model { Marked, turn_order }
+import ./helpers/order_model { Marked, turn_order }
 
 with reinit, Wire = WireProbe {}, Journal = Entries {}
 

@@ -2,7 +2,8 @@
 
 import reinit { Bus, supervise }
 import tasks
-import ./rig { configure, register_rig, settle }
+import ./helpers/rig { configure, register_rig }
+import ./helpers/timeline { settle }
 
 with reinit
 

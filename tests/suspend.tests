@@ -2,12 +2,12 @@
 
 import reinit { Bus, DeviceState, Report, supervise }
 import tasks
-import ./greenhouse {
-  HandlerCalls, Handlers, all_four, at, back_to_back, behind_mux, register_greenhouse, sleep_until,
-  suspended,
+import ./helpers/buses { TimedBus }
+import ./helpers/greenhouse {
+  HandlerCalls, Handlers, all_four, behind_mux, register_greenhouse, suspended,
 }
-import ./rig { configure, register_rig }
-import ./timed_bus { Slot, Slots, TimedBus, Timeline }
+import ./helpers/rig { configure, register_rig }
+import ./helpers/timeline { Slot, Slots, Timeline, at, back_to_back, sleep_until }
 
 with reinit, Timeline = Slots.new(), Handlers = HandlerCalls.new()
 

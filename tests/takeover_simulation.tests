@@ -3,7 +3,8 @@
 
 import reinit { Bus, Device, Link, Supervisor, TransferError, supervise }
 import tasks
-import ./timed_bus { Slots, TimedBus, Timeline }
+import ./helpers/buses { TimedBus }
+import ./helpers/timeline { Slots, Timeline }
 
 with reinit, Timeline = Slots.new(), Journal = Entries {}
 

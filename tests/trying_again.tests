@@ -2,9 +2,8 @@
 
 import reinit { Bus, supervise }
 import tasks
-import ./greenhouse { sleep_until }
-import ./rig { year }
-import ./timed_bus { Slots, TimedBus, Timeline }
+import ./helpers/buses { TimedBus }
+import ./helpers/timeline { Slots, Timeline, sleep_until, year }
 
 with reinit, Timeline = Slots.new()
 

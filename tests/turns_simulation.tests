@@ -3,7 +3,8 @@
 
 import reinit { Bus, Device, HandlerFailed, Link, Supervisor, TransferError, supervise }
 import tasks
-import ./timed_bus { Slot, Slots, TimedBus, Timeline }
+import ./helpers/buses { TimedBus }
+import ./helpers/timeline { Slot, Slots, Timeline }
 
 with reinit, Timeline = Slots.new(), Journal = Entries {}
 

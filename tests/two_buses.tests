@@ -2,8 +2,9 @@
 
 import reinit { Bus, Report, Scheduler, Traffic, supervise }
 import tasks
-import ./greenhouse { HandlerCalls, Handlers, at }
-import ./timed_bus { Slots, TimedBus, Timeline }
+import ./helpers/buses { TimedBus }
+import ./helpers/greenhouse { HandlerCalls, Handlers }
+import ./helpers/timeline { Slots, Timeline, at }
 
 with reinit, Timeline = Slots.new(), Handlers = HandlerCalls.new()
 

@@ -2,11 +2,10 @@
 
 import reinit { Bus, DeviceState, Paused, Report, supervise }
 import tasks
-import ./greenhouse {
-  HandlerCalls, Handlers, all_four, at, back_to_back, register_greenhouse, sleep_until, suspended,
-}
-import ./rig { configure }
-import ./timed_bus { Slots, TimedBus, Timeline }
+import ./helpers/buses { TimedBus }
+import ./helpers/greenhouse { HandlerCalls, Handlers, all_four, register_greenhouse, suspended }
+import ./helpers/rig { configure }
+import ./helpers/timeline { Slots, Timeline, at, back_to_back, sleep_until }
 
 with reinit, Timeline = Slots.new(), Handlers = HandlerCalls.new()
 

@@ -1,8 +1,8 @@
 // Generated trees of devices, some urgent and some suspended, against a plain model of their turns.
 
 import reinit { Bus, Device, supervise }
-import ./order_model { Marked, path_to, turn_order }
-import ./rig { configure }
+import ./helpers/order_model { Marked, path_to, turn_order }
+import ./helpers/rig { configure }
 
 with reinit
 

@@ -3,7 +3,6 @@
 
 import reinit { Device, DeviceState, Link, Paused, Supervisor }
 import tasks
-import ./timed_bus { Slot, Timeline }
 
 // The devices whose handlers have been called, in order.
 pub shared port Handlers = HandlerCalls { note, called }
@@ -68,24 +67,3 @@ pub fn Greenhouse.states(self, supervisor: Supervisor) -> List<DeviceState> {
 pub fn suspended(name: Str) -> Paused { Paused { name, reason: :suspended } }
 
 pub fn behind_mux(name: Str) -> Paused { Paused { name, reason: :behind("mux") } }
-
-pub fn sleep_until(ms: Int) { _ = tasks.sleep(1ms * (ms - Timeline.now())) }
-
-// Makes a call at a given time. Returns its result, and when it returned.
-pub fn at<R: Owned, E>(ms: Int, call: fn() -> R fails E) -> (R, Int) fails E {
-  sleep_until(ms)
-  result = call()
-  (result, Timeline.now())
-}
-
-// The slots of resets and transfers that follow each other with no gap.
-pub fn back_to_back(start: Int, labels: [Str]) -> List<Slot> {
-  var slots = List<Slot>(), from = start
-  for label in labels {
-    to = from + if label == "reset" { 50 } else { 10 }
-    slots.push(Slot { label, from, to })
-    from = to
-  }
-
-  slots
-}

@@ -1,7 +1,6 @@
 // The devices and handlers that the tests share.
 
 import reinit { Device, DeviceState, Link, Supervisor }
-import tasks
 
 // The request that the handlers send.
 pub const setup: List<u8> = [0xc0]
@@ -23,9 +22,3 @@ pub fn register_rig(edit supervisor: Supervisor) -> Rig {
 pub fn Rig.states(self, supervisor: Supervisor) -> List<DeviceState> {
   [@outer, @inner, @sensor, @valve].map(device => supervisor.state(device))
 }
-
-// Lets the other tasks run until they're all waiting.
-pub fn settle() { _ = tasks.sleep(1s) }
-
-// This is longer than any time limit that the package might wrongly set.
-pub const year: Duration = 24h * 365
