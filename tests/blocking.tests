@@ -4,7 +4,8 @@
 import reinit { Bus, Device, Report, Supervisor, supervise }
 import tasks
 import ./helpers/buses { BlockingBus }
-import ./helpers/greenhouse { HandlerCalls, Handlers, all_four, register_greenhouse, suspended }
+import ./helpers/devices { suspended }
+import ./helpers/greenhouse { HandlerCalls, Handlers, all_resumed, register_greenhouse }
 import ./helpers/timeline { Slots, Timeline, at, back_to_back }
 
 with reinit, Timeline = Slots.new(), Handlers = HandlerCalls.new()
@@ -76,7 +77,7 @@ test "a recovery that falls due during a transfer doesn't cut it off" {
       )
 
       expect reply == []
-      expect recovered == (Report { resumed: all_four, paused: [] }, 100)
+      expect recovered == (all_resumed, 100)
     })
   }
 

@@ -4,15 +4,13 @@ import reinit { Bus, Paused, Report, supervise }
 import sim
 import tasks
 import ./helpers/buses { TimedBus }
+import ./helpers/devices { suspended }
 import ./helpers/greenhouse {
-  HandlerCalls, Handlers, all_four, behind_mux, register_greenhouse, suspended,
+  HandlerCalls, Handlers, all_four, all_resumed, behind_mux, branch_resumed, register_greenhouse,
 }
 import ./helpers/timeline { Slot, Slots, Timeline, at, back_to_back, sleep_until }
 
 with reinit, Timeline = Slots.new(), Handlers = HandlerCalls.new()
-
-const branch_resumed = Report { resumed: ["mux", "thermometer", "fan"], paused: [] }
-const all_resumed = Report { resumed: all_four, paused: [] }
 
 test "a restore brings a branch back without a reset, taking turns with queued transfers" {
   Bus.unplug("mux")

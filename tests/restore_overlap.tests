@@ -4,7 +4,10 @@ import reinit { Bus, BusEvent, Report, supervise }
 import sim
 import tasks
 import ./helpers/buses { TimedBus }
-import ./helpers/greenhouse { HandlerCalls, Handlers, all_four, register_greenhouse, suspended }
+import ./helpers/devices { suspended }
+import ./helpers/greenhouse {
+  HandlerCalls, Handlers, all_four, branch_resumed, register_greenhouse,
+}
 import ./helpers/rig { configure, register_rig, setup }
 import ./helpers/timeline { Slots, Timeline, at, back_to_back }
 
@@ -166,7 +169,7 @@ test "a restore leaves alone a device that's suspended again while it waits" {
         () => at(15, () => supervisor.suspend(house.valve)),
       )
 
-      expect mux == (Report { resumed: ["mux", "thermometer", "fan"], paused: [] }, 30)
+      expect mux == (branch_resumed, 30)
       expect valve == (Report { resumed: [], paused: [suspended("valve")] }, 30)
     })
   }

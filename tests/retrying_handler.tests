@@ -1,9 +1,9 @@
 // README.md's handler that retries, on a fan that's unplugged. A valve is registered after it.
 
-import reinit { Bus, Link, Paused, Report, Supervisor, supervise }
+import reinit { Bus, Link, Paused, Report, supervise }
 import tasks
 import ./helpers/buses { TimedBus }
-import ./helpers/greenhouse { suspended }
+import ./helpers/devices { register_valve, resumed, suspended }
 import ./helpers/timeline { Slots, Timeline, at }
 
 with reinit, Timeline = Slots.new()
@@ -21,12 +21,6 @@ fn set_up_fan(link: Link) {
   }
 }
 
-const both_resumed = Report { resumed: ["fan", "valve"], paused: [] }
-
-fn register_valve(edit supervisor: Supervisor) {
-  _ = supervisor.register("valve", link => { _ = link.transfer("valve") })
-}
-
 fn tries_began_at() -> List<Int> {
   Timeline.all()
     .filter(slot => slot.label != "reset" and slot.label != "valve")
@@ -40,7 +34,7 @@ test "the handler ends when its device is suspended, during a pause or a try" {
   with Bus = TimedBus {} {
     supervise(supervisor => {
       fan = supervisor.register("fan", set_up_fan)
-      register_valve(edit supervisor)
+      _ = register_valve(edit supervisor)
       _ = tasks.all(
         () => {
           expect at(0, () => supervisor.recover()) == (report, suspended_at + 10)
@@ -59,8 +53,8 @@ test "the handler succeeds once its device is plugged in" {
     () => with Bus = TimedBus {} {
       supervise(supervisor => {
         _ = supervisor.register("fan", set_up_fan)
-        register_valve(edit supervisor)
-        expect at(0, () => supervisor.recover()) == (both_resumed, 90)
+        _ = register_valve(edit supervisor)
+        expect at(0, () => supervisor.recover()) == (resumed(["fan", "valve"]), 90)
       })
     },
     () => at(65, () => Bus.plug_in("fan")),
@@ -84,11 +78,11 @@ test "the handler ends when a second recovery starts, even if it's shielded" {
           set_up_fan(link)
         })
 
-        register_valve(edit supervisor)
+        _ = register_valve(edit supervisor)
         _ = tasks.all(
           () => { expect supervisor.recover() fails :superseded },
           () => {
-            expect at(85, () => supervisor.recover()) == (both_resumed, ends_at)
+            expect at(85, () => supervisor.recover()) == (resumed(["fan", "valve"]), ends_at)
           },
         )
       })
@@ -103,7 +97,7 @@ test "the handler gives up by itself if it has a limit" {
   with Bus = TimedBus {} {
     supervise(supervisor => {
       _ = supervisor.register("fan", link => tasks.limit_waits(35ms, () => set_up_fan(link)))
-      register_valve(edit supervisor)
+      _ = register_valve(edit supervisor)
       expect at(0, () => supervisor.recover())
         == (Report { resumed: ["valve"], paused: [silent] }, 95)
     })

@@ -3,12 +3,11 @@
 import reinit { Bus, Device, Link, Report, Supervisor, TransferError, supervise }
 import tasks { Notify }
 import ./helpers/buses { TimedBus }
-import ./helpers/greenhouse { suspended }
+import ./helpers/devices { register_valve, resumed, suspended }
 import ./helpers/timeline { Slot, Slots, Timeline, at, back_to_back, sleep_until }
 
 with reinit, Timeline = Slots.new(), Failures = FailureLog {}
 
-const both_resumed = Report { resumed: ["fan", "valve"], paused: [] }
 const only_valve = Report { resumed: ["valve"], paused: [suspended("fan")] }
 
 // The fan's requests that failed, and when.
@@ -26,10 +25,6 @@ fn send(link: Link, label: Str) {
     Failures.add(Failure { label, error, at: Timeline.now() })
     fail error
   }
-}
-
-fn register_valve(edit supervisor: Supervisor) {
-  _ = supervisor.register("valve", link => { _ = link.transfer("valve") })
 }
 
 // Its handler is shielded throughout, and sleeps for 100 ms before it sends its setup.
@@ -58,8 +53,8 @@ test "a recovery cuts off a shielded request that hangs" {
         tasks.uncanceled(1h, () => send(link, "fan"))
       })
 
-      register_valve(edit supervisor)
-      expect recover_again_at(1000, supervisor) == (both_resumed, 1070)
+      _ = register_valve(edit supervisor)
+      expect recover_again_at(1000, supervisor) == (resumed(["fan", "valve"]), 1070)
     })
   }
 
@@ -77,7 +72,7 @@ test "a shielded undo is withdrawn once a recovery has started" {
         fail e
       })
 
-      register_valve(edit supervisor)
+      _ = register_valve(edit supervisor)
       _ = tasks.all(
         () => if is_restore {
           supervisor.suspend(fan)
@@ -86,7 +81,7 @@ test "a shielded undo is withdrawn once a recovery has started" {
           expect supervisor.recover() fails :superseded
         },
         () => {
-          expect at(1000, () => supervisor.recover()) == (both_resumed, 1070)
+          expect at(1000, () => supervisor.recover()) == (resumed(["fan", "valve"]), 1070)
         },
       )
     })
@@ -104,8 +99,8 @@ test "the reset waits for a shielded handler to end, but its setup is withdrawn"
   with Bus = TimedBus {} {
     supervise(supervisor => {
       _ = register_slow_fan(edit supervisor)
-      register_valve(edit supervisor)
-      expect recover_again_at(80, supervisor) == (both_resumed, 320)
+      _ = register_valve(edit supervisor)
+      expect recover_again_at(80, supervisor) == (resumed(["fan", "valve"]), 320)
     })
   }
 
@@ -121,7 +116,7 @@ test "a suspension alone lets a shielded handler send, and doesn't cut it off" {
   with Bus = TimedBus {} {
     supervise(supervisor => {
       fan = register_slow_fan(edit supervisor)
-      register_valve(edit supervisor)
+      _ = register_valve(edit supervisor)
       _ = tasks.all(
         () => {
           expect at(0, () => supervisor.recover()) == (only_valve, 170)
@@ -140,7 +135,7 @@ test "a caller that gives up lets a shielded handler send, and doesn't cut it of
   with Bus = TimedBus {} {
     supervise(supervisor => {
       _ = register_slow_fan(edit supervisor)
-      register_valve(edit supervisor)
+      _ = register_valve(edit supervisor)
       expect tasks.limit_waits(limit, () => supervisor.recover()) fails :canceled
     })
   }
@@ -153,7 +148,7 @@ test "a recovery takes the bus from a shielded handler that a suspension had let
   with Bus = TimedBus {} {
     supervise(supervisor => {
       fan = register_slow_fan(edit supervisor)
-      register_valve(edit supervisor)
+      _ = register_valve(edit supervisor)
       _ = tasks.all(
         () => {
           expect recover_again_at(100, supervisor) == (only_valve, 210)
@@ -194,10 +189,10 @@ test "a shielded handler that has lost the bus and keeps retrying lets other tas
         expect retry_until_told(link, stop)
       }))
 
-      register_valve(edit supervisor)
+      _ = register_valve(edit supervisor)
       _ = tasks.all(
         () => {
-          expect recover_again_at(80, supervisor) == (both_resumed, 220)
+          expect recover_again_at(80, supervisor) == (resumed(["fan", "valve"]), 220)
         },
         () => {
           _ = is_retrying.wait()

@@ -3,7 +3,8 @@
 import reinit { Bus, Device, Link, Report, Supervisor, supervise }
 import tasks
 import ./helpers/buses { TimedBus }
-import ./helpers/greenhouse { HandlerCalls, Handlers, register_greenhouse, suspended }
+import ./helpers/devices { send_name, suspended }
+import ./helpers/greenhouse { HandlerCalls, Handlers, register_greenhouse }
 import ./helpers/timeline { Slots, Timeline, back_to_back, sleep_until }
 
 with reinit, Timeline = Slots.new(), Handlers = HandlerCalls.new()
@@ -27,10 +28,8 @@ fn shut_valve(supervisor: Supervisor, valve: Device, outermost: Device, others: 
 // The label of the request that shuts the valve.
 const shut = "\0"
 
-fn set_up(link: Link) { _ = link.transfer(link.device.name) }
-
 fn set_up_sensor(link: Link) {
-  set_up(link)
+  send_name(link)
   _ = tasks.sleep(2s)
 }
 
@@ -49,7 +48,7 @@ test "a paused valve is set up, and then shut" {
   with Bus = TimedBus {} {
     supervise(supervisor => {
       _ = supervisor.register("sensor", set_up_sensor)
-      valve = supervisor.register("valve", set_up)
+      valve = supervisor.register("valve", send_name)
       shut_down_at(500, supervisor, () => shut_valve(supervisor, valve, valve, []))
     })
   }
@@ -61,8 +60,8 @@ test "a valve's multiplexer is set up first" {
   with Bus = TimedBus {} {
     supervise(supervisor => {
       _ = supervisor.register("sensor", set_up_sensor)
-      mux = supervisor.register("mux", set_up)
-      valve = supervisor.register("valve", behind: mux, set_up)
+      mux = supervisor.register("mux", send_name)
+      valve = supervisor.register("valve", behind: mux, send_name)
       shut_down_at(500, supervisor, () => shut_valve(supervisor, valve, mux, []))
     })
   }
@@ -73,10 +72,10 @@ test "a valve's multiplexer is set up first" {
 test "a valve behind two multiplexers doesn't wait for a slow device that shares one" {
   with Bus = TimedBus {} {
     supervise(supervisor => {
-      outer = supervisor.register("outer", set_up)
+      outer = supervisor.register("outer", send_name)
       sensor = supervisor.register("sensor", behind: outer, set_up_sensor)
-      inner = supervisor.register("inner", behind: outer, set_up)
-      valve = supervisor.register("valve", behind: inner, set_up)
+      inner = supervisor.register("inner", behind: outer, send_name)
+      valve = supervisor.register("valve", behind: inner, send_name)
       shut_down_at(500, supervisor, () => shut_valve(supervisor, valve, outer, [sensor]))
     })
   }
@@ -87,7 +86,7 @@ test "a valve behind two multiplexers doesn't wait for a slow device that shares
 test "a valve that's already back is just shut" {
   with Bus = TimedBus {} {
     supervise(supervisor => {
-      valve = supervisor.register("valve", set_up)
+      valve = supervisor.register("valve", send_name)
       _ = supervisor.register("sensor", set_up_sensor)
       shut_down_at(500, supervisor, () => shut_valve(supervisor, valve, valve, []))
     })
@@ -101,7 +100,7 @@ test "if the shutdown cut off the reset, a recovery of the valve alone frees the
   with Bus = TimedBus {} {
     supervise(supervisor => {
       sensor = supervisor.register("sensor", set_up_sensor)
-      valve = supervisor.register("valve", set_up)
+      valve = supervisor.register("valve", send_name)
       shut_down_at(20, supervisor, () => {
         as_cleanup(() => {
           supervisor.suspend(sensor)

@@ -3,9 +3,8 @@
 import reinit { Bus, DeviceState, Report, supervise }
 import tasks
 import ./helpers/buses { TimedBus }
-import ./helpers/greenhouse {
-  HandlerCalls, Handlers, all_four, behind_mux, register_greenhouse, suspended,
-}
+import ./helpers/devices { suspended }
+import ./helpers/greenhouse { HandlerCalls, Handlers, all_four, behind_mux, register_greenhouse }
 import ./helpers/rig { configure, register_rig }
 import ./helpers/timeline { Slot, Slots, Timeline, at, back_to_back, sleep_until }
 

@@ -4,15 +4,10 @@
 import reinit { Bus, Device, Link, Paused, Report, Supervisor, TransferError, supervise }
 import tasks
 import ./helpers/buses { TimedBus }
-import ./helpers/timeline { Slot, Slots, Timeline }
+import ./helpers/devices { register_valve, resumed }
+import ./helpers/timeline { Slot, Slots, Timeline, at, back_to_back }
 
 with reinit, Timeline = Slots.new()
-
-const both_resumed = Report { resumed: ["valve", "sensor"], paused: [] }
-
-fn register_valve(edit supervisor: Supervisor) -> Device {
-  supervisor.register("valve", link => { _ = link.transfer("setup") })
-}
 
 fn set_up_sensor(link: Link) {
   tasks.limit_waits(500ms, () => {
@@ -39,26 +34,8 @@ fn queue_backlog(
   failures.flat_map(failure => failure)
 }
 
-fn transfer_at(time: Duration, supervisor: Supervisor, valve: Device, label: Str) {
-  _ = tasks.sleep(time)
-  _ = supervisor.transfer(valve, label)
-}
-
-// Returns the report, and when the recovery returned.
-fn recover(supervisor: Supervisor) -> (Report, Int) { (supervisor.recover(), Timeline.now()) }
-
 fn numbered(letter: Str, first: Int, last: Int) -> List<Text> {
   List.filled_by(last - first + 1, index => "{letter}{first + index}")
-}
-
-// A reset at `start`, and then the valve's setup and these transfers, with no gap between them.
-fn reset_and_then(labels: [Text], start: Int = 0) -> List<Slot> {
-  var slots: List<Slot> = [Slot { label: "reset", from: start, to: start + 50 }]
-  for index, label in ["setup"] + labels {
-    slots.push(Slot { label, from: start + 50 + 10 * index, to: start + 60 + 10 * index })
-  }
-
-  slots
 }
 
 test "a backlog for one device doesn't keep a healthy one paused" {
@@ -66,13 +43,17 @@ test "a backlog for one device doesn't keep a healthy one paused" {
     supervise(supervisor => {
       valve = register_valve(edit supervisor)
       _ = supervisor.register("sensor", link => set_up_sensor(link))
-      expect tasks.all(() => recover(supervisor), () => queue_backlog(supervisor, valve))
-        == ((both_resumed, 120), [])
+      expect tasks.all(
+        () => at(0, () => supervisor.recover()),
+        () => queue_backlog(supervisor, valve),
+      ) == ((resumed(["valve", "sensor"]), 120), [])
     })
   }
 
-  expect Timeline.all()
-    == reset_and_then(["V1", "S1", "V2", "S2", "V3", "S3"] + numbered("V", 4, 100))
+  expect Timeline.all() == back_to_back(
+    0,
+    ["reset", "valve", "V1", "S1", "V2", "S2", "V3", "S3"] + numbered("V", 4, 100),
+  )
   expect Timeline.now() == 1090
 }
 
@@ -86,13 +67,17 @@ test "the backlog has the bus while a handler sleeps, and isn't cut off when it 
         _ = link.transfer("S2")
       }))
 
-      expect tasks.all(() => recover(supervisor), () => queue_backlog(supervisor, valve))
-        == ((both_resumed, 130), [])
+      expect tasks.all(
+        () => at(0, () => supervisor.recover()),
+        () => queue_backlog(supervisor, valve),
+      ) == ((resumed(["valve", "sensor"]), 130), [])
     })
   }
 
-  expect Timeline.all()
-    == reset_and_then(["V1", "S1", "V2", "V3", "V4", "V5", "S2"] + numbered("V", 6, 100))
+  expect Timeline.all() == back_to_back(
+    0,
+    ["reset", "valve", "V1", "S1", "V2", "V3", "V4", "V5", "S2"] + numbered("V", 6, 100),
+  )
 }
 
 test "a handler that polls without a pause doesn't shut out a device that's back" {
@@ -103,14 +88,17 @@ test "a handler that polls without a pause doesn't shut out a device that's back
         for n in 1..=50 { _ = link.transfer("S{n}") }
       })
 
-      (recovered, _) =
-        tasks.all(() => recover(supervisor), () => transfer_at(95ms, supervisor, valve, "V1"))
+      (recovered, _) = tasks.all(
+        () => at(0, () => supervisor.recover()),
+        () => at(95, () => supervisor.transfer(valve, "V1")),
+      )
 
-      expect recovered == (both_resumed, 570)
+      expect recovered == (resumed(["valve", "sensor"]), 570)
     })
   }
 
-  expect Timeline.all() == reset_and_then(numbered("S", 1, 4) + ["V1"] + numbered("S", 5, 50))
+  expect Timeline.all()
+    == back_to_back(0, ["reset", "valve"] + numbered("S", 1, 4) + ["V1"] + numbered("S", 5, 50))
   expect Timeline.all().has(Slot { label: "V1", from: 100, to: 110 })
 }
 
@@ -121,7 +109,7 @@ test "a paused device's backlog takes no turn" {
       valve = register_valve(edit supervisor)
       _ = supervisor.register("sensor", link => set_up_sensor(link))
       (recovered, failures) =
-        tasks.all(() => recover(supervisor), () => queue_backlog(supervisor, valve))
+        tasks.all(() => at(0, () => supervisor.recover()), () => queue_backlog(supervisor, valve))
 
       paused = Paused { name: "valve", reason: :transfer_failed(:no_answer) }
       expect recovered == (Report { resumed: ["sensor"], paused: [paused] }, 90)
@@ -129,7 +117,7 @@ test "a paused device's backlog takes no turn" {
     })
   }
 
-  expect Timeline.all() == reset_and_then(["S1", "S2", "S3"])
+  expect Timeline.all() == back_to_back(0, ["reset", "valve", "S1", "S2", "S3"])
 }
 
 test "a withdrawn transfer leaves its turn to the next in the backlog" {
@@ -137,13 +125,17 @@ test "a withdrawn transfer leaves its turn to the next in the backlog" {
     supervise(supervisor => {
       valve = register_valve(edit supervisor)
       _ = supervisor.register("sensor", link => set_up_sensor(link))
-      expect tasks.all(() => recover(supervisor), () => queue_backlog(supervisor, valve, 75ms))
-        == ((both_resumed, 120), [("V2", :withdrawn)])
+      expect tasks.all(
+        () => at(0, () => supervisor.recover()),
+        () => queue_backlog(supervisor, valve, 75ms),
+      ) == ((resumed(["valve", "sensor"]), 120), [("V2", :withdrawn)])
     })
   }
 
-  expect Timeline.all()
-    == reset_and_then(["V1", "S1", "V3", "S2", "V4", "S3"] + numbered("V", 5, 100))
+  expect Timeline.all() == back_to_back(
+    0,
+    ["reset", "valve", "V1", "S1", "V3", "S2", "V4", "S3"] + numbered("V", 5, 100),
+  )
 }
 
 test "a transfer that's canceled just as its turn comes doesn't use up the backlog's turn" {
@@ -153,10 +145,10 @@ test "a transfer that's canceled just as its turn comes doesn't use up the backl
       _ = supervisor.register("sensor", link => set_up_sensor(link))
       _ = tasks.all(
         () => supervisor.recover(),
-        () => transfer_at(1ms, supervisor, valve, "V1"),
+        () => at(1, () => supervisor.transfer(valve, "V1")),
         () => tasks.cancel_when(
           () => {
-            expect transfer_at(2ms, supervisor, valve, "V2") fails :withdrawn
+            expect at(2, () => supervisor.transfer(valve, "V2")) fails :withdrawn
           },
           () => {
             // The second sleep ends as S1 does. The third gives way, as S1 does before it frees the
@@ -166,12 +158,12 @@ test "a transfer that's canceled just as its turn comes doesn't use up the backl
             _ = tasks.sleep(0s)
           },
         ),
-        () => transfer_at(3ms, supervisor, valve, "V3"),
+        () => at(3, () => supervisor.transfer(valve, "V3")),
       )
     })
   }
 
-  expect Timeline.all() == reset_and_then(["V1", "S1", "V3", "S2", "S3"])
+  expect Timeline.all() == back_to_back(0, ["reset", "valve", "V1", "S1", "V3", "S2", "S3"])
 }
 
 test "a second recovery drops the first one's waiting request, and the turns begin again" {
@@ -181,21 +173,21 @@ test "a second recovery drops the first one's waiting request, and the turns beg
       _ = supervisor.register("sensor", link => set_up_sensor(link))
       (_, recovered, failures) = tasks.all(
         () => { expect supervisor.recover() fails :superseded },
-        () => {
-          _ = tasks.sleep(85ms)
-          recover(supervisor)
-        },
+        () => at(85, () => supervisor.recover()),
         () => queue_backlog(supervisor, valve),
       )
 
-      expect recovered == (both_resumed, 205) and failures == [("V2", :unconfirmed)]
+      expect recovered == (resumed(["valve", "sensor"]), 205) and failures == [("V2", :unconfirmed)]
     })
   }
 
   expect Timeline.all()
-    == reset_and_then(["V1", "S1"])
+    == back_to_back(0, ["reset", "valve", "V1", "S1"])
       + [Slot { label: "V2", from: 80, to: 85 }]
-      + reset_and_then(["V3", "S1", "V4", "S2", "V5", "S3"] + numbered("V", 6, 100), start: 85)
+      + back_to_back(
+        85,
+        ["reset", "valve", "V3", "S1", "V4", "S2", "V5", "S3"] + numbered("V", 6, 100),
+      )
 }
 
 test "in any order of tasks, no request that's waiting gets between a recovery and its reset" {
@@ -211,10 +203,13 @@ test "in any order of tasks, no request that's waiting gets between a recovery a
           () => { expect supervisor.recover() fails :superseded },
           () => {
             _ = tasks.sleep(1ms * start)
-            expect supervisor.recover() == both_resumed
+            expect supervisor.recover() == resumed(["valve", "sensor"])
           },
           () => tasks.each_index(4, index => {
-            transfer_at(1ms * (index + 1), supervisor, valve, "V{index + 1}") catch :unconfirmed {}
+            _ = at(
+              index + 1,
+              () => supervisor.transfer(valve, "V{index + 1}"),
+            ) catch :unconfirmed {}
           }),
         ),
       )
@@ -230,8 +225,10 @@ test "a reset counts as a handler's transfer, so the backlog goes next" {
     supervise(supervisor => {
       valve = supervisor.register("valve", _ => {})
       _ = supervisor.register("sensor", link => set_up_sensor(link))
-      expect tasks.all(() => recover(supervisor), () => queue_backlog(supervisor, valve))
-        == ((both_resumed, 110), [])
+      expect tasks.all(
+        () => at(0, () => supervisor.recover()),
+        () => queue_backlog(supervisor, valve),
+      ) == ((resumed(["valve", "sensor"]), 110), [])
     })
   }
 
@@ -247,11 +244,11 @@ test "a device that resumes after a quiet spell doesn't get in ahead of the next
       _ = supervisor.register("sensor", link => { _ = link.transfer("S1") })
       _ = tasks.all(
         () => supervisor.recover(),
-        () => transfer_at(1ms, supervisor, valve, "V1"),
-        () => transfer_at(2ms, supervisor, heater, "H1"),
+        () => at(1, () => supervisor.transfer(valve, "V1")),
+        () => at(2, () => supervisor.transfer(heater, "H1")),
       )
     })
   }
 
-  expect Timeline.all().map(slot => slot.label) == ["reset", "setup", "V1", "S1", "H1"]
+  expect Timeline.all().map(slot => slot.label) == ["reset", "valve", "V1", "S1", "H1"]
 }

@@ -3,19 +3,19 @@
 import reinit { Bus, DeviceState, Paused, Report, supervise }
 import tasks
 import ./helpers/buses { TimedBus }
-import ./helpers/greenhouse { HandlerCalls, Handlers, all_four, register_greenhouse, suspended }
+import ./helpers/devices { suspended }
+import ./helpers/greenhouse {
+  HandlerCalls, Handlers, all_resumed, branch_resumed, mux_branch, register_greenhouse,
+}
 import ./helpers/rig { configure }
 import ./helpers/timeline { Slots, Timeline, at, back_to_back, sleep_until }
 
 with reinit, Timeline = Slots.new(), Handlers = HandlerCalls.new()
 
-const mux_branch: List<Text> = ["mux", "thermometer", "fan"]
-const branch_resumed = Report { resumed: mux_branch, paused: [] }
-const all_resumed = Report { resumed: all_four, paused: [] }
 const not_set_up = DeviceState.paused(:not_set_up)
 
 // Expects a recovery to bring all four devices back, with their setups in this order.
-fn expect_recovery(urgent: [Str], setups: [Str]) {
+fn expect_recovery(urgent: [Str], setups: [Text]) {
   with Bus = TimedBus {} {
     supervise(supervisor => {
       _ = register_greenhouse(edit supervisor, urgent: urgent)

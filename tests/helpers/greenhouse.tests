@@ -1,8 +1,9 @@
 // A mux with a thermometer and a fan behind it, and an unrelated valve, for the tests of suspending
 // and restoring on a timed bus. Each handler's request is labeled with its device's name.
 
-import reinit { Device, DeviceState, Link, Paused, Supervisor }
+import reinit { Device, DeviceState, Link, Paused, Report, Supervisor }
 import tasks
+import ./devices { send_name }
 
 // The devices whose handlers have been called, in order.
 pub shared port Handlers = HandlerCalls { note, called }
@@ -20,7 +21,10 @@ pub data Greenhouse { mux: Device, thermometer: Device, fan: Device, valve: Devi
 // What the thermometer's handler does. A shielded one sleeps for 100 ms first, and ignores cancels.
 pub type Thermometer = sound | hangs | shielded | panics
 
+pub const mux_branch: List<Text> = ["mux", "thermometer", "fan"]
 pub const all_four: List<Text> = ["mux", "thermometer", "fan", "valve"]
+pub const branch_resumed = Report { resumed: mux_branch, paused: [] }
+pub const all_resumed = Report { resumed: all_four, paused: [] }
 
 pub fn register_greenhouse(
   edit supervisor: Supervisor,
@@ -47,14 +51,14 @@ fn register(
 fn set_up(link: Link, kind: Thermometer) {
   Handlers.note(link.device.name)
   match kind {
-    :sound => _ = link.transfer(link.device.name)
+    :sound => send_name(link)
     :hangs => _ = tasks.sleep(forever)
     :shielded => tasks.uncanceled(1h, () => {
       _ = tasks.sleep(100ms)
-      _ = link.transfer(link.device.name)
+      send_name(link)
     })
     :panics => {
-      _ = link.transfer(link.device.name)
+      send_name(link)
       panic("a bug in the driver")
     }
   }
@@ -63,7 +67,5 @@ fn set_up(link: Link, kind: Thermometer) {
 pub fn Greenhouse.states(self, supervisor: Supervisor) -> List<DeviceState> {
   [@mux, @thermometer, @fan, @valve].map(device => supervisor.state(device))
 }
-
-pub fn suspended(name: Str) -> Paused { Paused { name, reason: :suspended } }
 
 pub fn behind_mux(name: Str) -> Paused { Paused { name, reason: :behind("mux") } }

@@ -32,7 +32,7 @@ pub fn at<R: Owned, E>(ms: Int, call: fn() -> R fails E) -> (R, Int) fails E {
 }
 
 // The slots of resets and transfers that follow each other with no gap.
-pub fn back_to_back(start: Int, labels: [Str]) -> List<Slot> {
+pub fn back_to_back(start: Int, labels: [Text]) -> List<Slot> {
   var slots = List<Slot>(), from = start
   for label in labels {
     to = from + if label == "reset" { 50 } else { 10 }
