@@ -2,13 +2,14 @@
 // same time. What the package says and does is checked against a plain model.
 
 import reinit {
-  Bus, Device, DeviceState, HandlerFailed, Link, PauseReason, Paused, Report, Supervisor,
+  Bus, Device, DeviceState, Handler, HandlerFailed, Link, PauseReason, Paused, Report, Supervisor,
   TransferError, supervise,
 }
 import tasks
 import ./helpers/buses { TimedBus }
 import ./helpers/state_model { Devices, Model }
 import ./helpers/timeline { Slots, Timeline }
+import ./helpers/trees { Part, indexes, register_tree, tree_of }
 
 with reinit, Timeline = Slots.new(), Model = Devices.new()
 
@@ -22,8 +23,7 @@ type Ticks = Int where 0 <= it <= 20
 type Pick = Int where 0 <= it < 4
 
 type Driver = sound | broken | slow | shielded | silent
-data Part { mux: Pick?, driver: Driver, is_urgent: Bool }
-type Parts = List<Part> where 1 <= it.size <= 4
+type Parts = List<Part<Driver>> where 1 <= it.size <= 4
 
 type Call = transfer | recover | suspend | restore | suspend_and_restore
 data Action { at: Ticks, call: Call, device: Pick, time_limit: Ticks? }
@@ -69,31 +69,26 @@ fn end_handler(driver: Driver, failure: PauseReason?) {
   Model.end_handler(failure, tasks.is_canceled(), Timeline.now())
 }
 
-fn register_parts(edit supervisor: Supervisor, parts: [Part]) -> List<Device> {
-  var devices = List<Device>()
-  for index, part in parts {
-    driver = part.driver
-    mux = if index == 0 { none } else { part.mux.map(pick => pick % index) }
-    Model.add(mux)
-    behind = mux.map(at => devices[at])
-    device = supervisor.register("{index}", behind, urgent: part.is_urgent, link => {
-      Model.begin_handler(index)
-      set_up(link, driver) catch e {
-        end_handler(driver, match e {
-          TransferError(error) => :transfer_failed(error)
-          HandlerFailed(failed) => :handler_failed(failed.reason)
-        })
+fn handler(index: Int, driver: Driver) -> Handler {
+  link => {
+    Model.begin_handler(index)
+    set_up(link, driver) catch e {
+      end_handler(driver, match e {
+        TransferError(error) => :transfer_failed(error)
+        HandlerFailed(failed) => :handler_failed(failed.reason)
+      })
 
-        fail e
-      }
+      fail e
+    }
 
-      end_handler(driver, none)
-    })
-
-    devices.push(device)
+    end_handler(driver, none)
   }
+}
 
-  devices
+fn register_parts(edit supervisor: Supervisor, parts: Parts) -> List<Device> {
+  tree = tree_of(parts)
+  for node in tree { Model.add(node.mux) }
+  register_tree(edit supervisor, tree, index => handler(index, parts[index].driver))
 }
 
 fn report_on(covered: [Int], states: [DeviceState]) -> Report {
@@ -135,7 +130,7 @@ fn recover(supervisor: Supervisor, devices: [Device]) {
     return
   }
 
-  expect_true_report(report, List.filled_by(devices.size, index => index))
+  expect_true_report(report, indexes(devices.size))
 }
 
 // How a queued transfer ended.
@@ -167,7 +162,7 @@ fn perform(supervisor: Supervisor, devices: [Device], action: Action) -> Sent? {
 }
 
 // Performs the actions, and then restores every device in turn.
-fn service(parts: [Part], actions: [Action], has_faults: Bool) -> List<Sent> {
+fn service(parts: Parts, actions: [Action], has_faults: Bool) -> List<Sent> {
   sent = with Bus = TimedBus {} {
     with Bus = CheckedBus {} {
       supervise(supervisor => {

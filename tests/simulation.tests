@@ -2,10 +2,12 @@
 // rules are checked against what reached the bus, with no help from the package's own records.
 
 import reinit {
-  Bus, BusEvent, Device, HandlerFailed, Paused, Report, Supervisor, TransferError, supervise,
+  Bus, BusEvent, Device, Handler, HandlerFailed, Paused, Report, Supervisor, TransferError,
+  supervise,
 }
 import tasks
-import ./helpers/order_model { Marked, turn_order }
+import ./helpers/order_model { turn_order }
+import ./helpers/trees { Part, indexes, register_tree, tree_of }
 
 with reinit, Wire = WireProbe {}, Journal = Entries {}
 
@@ -13,8 +15,8 @@ with reinit, Wire = WireProbe {}, Journal = Entries {}
 type Pick = Int where 0 <= it < 6
 type Millis = Int where 0 <= it <= 60
 
-data Part { mux: Pick?, is_broken: Bool, is_urgent: Bool }
-type Parts = List<Part> where 1 <= it.size <= 6
+type Driver = sound | broken
+type Parts = List<Part<Driver>> where 1 <= it.size <= 6
 
 data Action { at: Millis, kind: ActionKind, time_limit: Millis? }
 type ActionKind = transfer(Pick) | recover
@@ -71,37 +73,26 @@ fn Entries.add(edit self, entry: Entry) { @list.push(entry) }
 
 fn Entries.all(self) -> List<Entry> { @list }
 
-fn mux_of(parts: [Part], index: Int) -> Int? {
-  if index == 0 { none } else { (try parts[index].mux) % index }
-}
+fn mux_of(parts: Parts, index: Int) -> Int? { tree_of(parts)[index].mux }
 
 // Whether a device comes back from a recovery in which the bus works.
-fn is_sound(parts: [Part], index: Int) -> Bool {
-  not parts[index].is_broken and (mux_of(parts, index) is not some(mux) or is_sound(parts, mux))
+fn is_sound(parts: Parts, index: Int) -> Bool {
+  parts[index].driver is :sound and (mux_of(parts, index) is not some(mux) or is_sound(parts, mux))
 }
 
-fn register_parts(edit supervisor: Supervisor, parts: [Part]) -> List<Device> {
-  var devices = List<Device>()
-  for index, part in parts {
-    is_broken = part.is_broken
-    device = supervisor.register(
-      "{index}",
-      behind: mux_of(parts, index).map(mux => devices[mux]),
-      urgent: part.is_urgent,
-      link => {
-        expect link.device.name == "{index}"
-        Journal.add(:handler_started(index))
-        _ = link.transfer(setup_begins)
-        _ = tasks.sleep(3ms)
-        if is_broken { fail HandlerFailed { reason: "broken" } }
-        _ = link.transfer(setup_ends)
-      },
-    )
-
-    devices.push(device)
+fn handler(index: Int, driver: Driver) -> Handler {
+  link => {
+    expect link.device.name == "{index}"
+    Journal.add(:handler_started(index))
+    _ = link.transfer(setup_begins)
+    _ = tasks.sleep(3ms)
+    if driver is :broken { fail HandlerFailed { reason: "broken" } }
+    _ = link.transfer(setup_ends)
   }
+}
 
-  devices
+fn register_parts(edit supervisor: Supervisor, parts: Parts) -> List<Device> {
+  register_tree(edit supervisor, tree_of(parts), index => handler(index, parts[index].driver))
 }
 
 fn recover(supervisor: Supervisor) -> Report {
@@ -124,7 +115,7 @@ fn perform(supervisor: Supervisor, devices: [Device], index: Int, action: Action
   })
 }
 
-fn expect_safe_traffic(parts: [Part], events: [BusEvent]) {
+fn expect_safe_traffic(parts: Parts, events: [BusEvent]) {
   var started = Set<Int>(), configured = Set.of(indexes(parts.size))
   for event in events {
     :transfer(name, request) = event else {
@@ -147,9 +138,7 @@ fn expect_safe_traffic(parts: [Part], events: [BusEvent]) {
   }
 }
 
-fn indexes(size: Int) -> List<Int> { List.filled_by(size, index => index) }
-
-fn expect_honest_endings(parts: [Part], endings: [Ending], events: [BusEvent]) {
+fn expect_honest_endings(parts: Parts, endings: [Ending], events: [BusEvent]) {
   for index, ending in endings {
     times_sent = events.count(event => event is :transfer(_, request) and request == [u8(index)])
     match ending {
@@ -165,7 +154,7 @@ fn expect_honest_endings(parts: [Part], endings: [Ending], events: [BusEvent]) {
 }
 
 // Each device gets its transfers in the order that they were queued.
-fn expect_transfers_in_order(parts: [Part], actions: [Action], events: [BusEvent]) {
+fn expect_transfers_in_order(parts: Parts, actions: [Action], events: [BusEvent]) {
   queued = Journal.all().filter_map(entry => if entry is :queued(index) { index } else { none })
   for device in 0..parts.size {
     sent = events.filter_map(event => match event {
@@ -180,13 +169,8 @@ fn expect_transfers_in_order(parts: [Part], actions: [Action], events: [BusEvent
 
 // Since the start of any recovery, handlers have started in order and only once, so none was an
 // earlier recovery's. The last recovery ran just those that it could reach.
-fn expect_handlers_once(parts: [Part]) {
-  tree = List.filled_by(parts.size, index => Marked {
-    mux: mux_of(parts, index),
-    is_urgent: parts[index].is_urgent,
-  })
-
-  order = turn_order(tree, indexes(parts.size))
+fn expect_handlers_once(parts: Parts) {
+  order = turn_order(tree_of(parts), indexes(parts.size))
   var started = List<Int>()
   for entry in Journal.all() {
     match entry {
@@ -205,7 +189,7 @@ fn expect_handlers_once(parts: [Part]) {
     == order.filter(index => mux_of(parts, index) is not some(mux) or is_sound(parts, mux))
 }
 
-fn expected_report(parts: [Part]) -> Report {
+fn expected_report(parts: Parts) -> Report {
   var report = Report { resumed: [], paused: [] }
   for index in 0..parts.size {
     if is_sound(parts, index) {

@@ -1,10 +1,10 @@
 // A plain model of the order of turns. Devices are named by their indexes.
 
-pub data Marked { mux: Int?, is_urgent: Bool }
+import ./trees { Node }
 
 // The turns of a recovery or a restore that covers these devices. Each urgent device goes as soon
 // as its multiplexers have, and then come the rest.
-pub fn turn_order(devices: [Marked], covered: [Int]) -> List<Int> {
+pub fn turn_order(devices: [Node], covered: [Int]) -> List<Int> {
   var order = List<Int>()
   for device in covered.filter(index => devices[index].is_urgent) + covered {
     for step in path_to(devices, device) {
@@ -16,7 +16,7 @@ pub fn turn_order(devices: [Marked], covered: [Int]) -> List<Int> {
 }
 
 // A device's multiplexers, outermost first, and then the device.
-pub fn path_to(devices: [Marked], device: Int) -> List<Int> {
+pub fn path_to(devices: [Node], device: Int) -> List<Int> {
   mux = devices[device].mux else return [device]
   path_to(devices, mux) + [device]
 }
