@@ -8,13 +8,10 @@ import reinit {
 import tasks
 import ./helpers/buses { TimedBus }
 import ./helpers/state_model { Devices, Model }
-import ./helpers/timeline { Slots, Timeline }
+import ./helpers/timeline { Slots, Timeline, tick }
 import ./helpers/trees { Part, indexes, register_tree, tree_of }
 
 with reinit, Timeline = Slots.new(), Model = Devices.new()
-
-// Times are multiples of half a transfer, so that many things happen at the same moment.
-const tick = 5ms
 
 // Without faults, every action has long ended by this time, but for transfers that are held.
 const quiet_ms = 600_000
@@ -30,9 +27,9 @@ data Action { at: Ticks, call: Call, device: Pick, time_limit: Ticks? }
 type Actions = List<Action> where it.size <= 10
 
 // Passes each call on, once it has checked that a queued transfer's device is ready.
-type CheckedBus {}
+type ReadinessCheck {}
 
-CheckedBus is Bus {
+ReadinessCheck is Bus {
   fn transfer(self, device: Str, request: [u8]) -> Bus.transfer {
     index = device.to_int() else panic("each device is named by its index")
     expect request == "setup"
@@ -164,7 +161,7 @@ fn perform(supervisor: Supervisor, devices: [Device], action: Action) -> Sent? {
 // Performs the actions, and then restores every device in turn.
 fn service(parts: Parts, actions: [Action], has_faults: Bool) -> List<Sent> {
   sent = with Bus = TimedBus {} {
-    with Bus = CheckedBus {} {
+    with Bus = ReadinessCheck {} {
       supervise(supervisor => {
         devices = register_parts(edit supervisor, parts)
         endings = if has_faults {

@@ -9,7 +9,7 @@ import tasks
 import ./helpers/order_model { turn_order }
 import ./helpers/trees { Part, indexes, register_tree, tree_of }
 
-with reinit, Wire = WireProbe {}, Journal = Entries {}
+with reinit, Wire = WireProbe {}, Starts = StartLog {}
 
 // A pick chooses among the devices that there are.
 type Pick = Int where 0 <= it < 6
@@ -30,9 +30,9 @@ const setup_ends: List<u8> = [0xf1]
 
 // Makes each call take time, and fails the test if two overlap. As the port requires, it leaves
 // nothing under way when it returns, so a call that has been passed on isn't canceled.
-type SlowBus {}
+type OneCallBus {}
 
-SlowBus is Bus {
+OneCallBus is Bus {
   fn reset(self) -> Bus.reset {
     if occupy_wire() { tasks.uncanceled(1m, () => Bus.reset()) } else { :canceled }
   }
@@ -63,15 +63,15 @@ fn occupy_wire() -> Bool {
   end is :woke
 }
 
-// What the callers and handlers did, in order, which the bus can't see.
-shared port Journal = Entries { add, all }
+// What the callers and handlers started, in order, which the bus can't see.
+shared port Starts = StartLog { add, all }
 
-type Entries { list: List<Entry> = [] }
-type Entry = queued(Int) | recovery_started | handler_started(Int)
+type StartLog { list: List<Start> = [] }
+type Start = queued(Int) | recovery_started | handler_started(Int)
 
-fn Entries.add(edit self, entry: Entry) { @list.push(entry) }
+fn StartLog.add(edit self, start: Start) { @list.push(start) }
 
-fn Entries.all(self) -> List<Entry> { @list }
+fn StartLog.all(self) -> List<Start> { @list }
 
 fn mux_of(parts: Parts, index: Int) -> Int? { tree_of(parts)[index].mux }
 
@@ -83,7 +83,7 @@ fn is_sound(parts: Parts, index: Int) -> Bool {
 fn handler(index: Int, driver: Driver) -> Handler {
   link => {
     expect link.device.name == "{index}"
-    Journal.add(:handler_started(index))
+    Starts.add(:handler_started(index))
     _ = link.transfer(setup_begins)
     _ = tasks.sleep(3ms)
     if driver is :broken { fail HandlerFailed { reason: "broken" } }
@@ -96,7 +96,7 @@ fn register_parts(edit supervisor: Supervisor, parts: Parts) -> List<Device> {
 }
 
 fn recover(supervisor: Supervisor) -> Report {
-  if not tasks.is_canceled() { Journal.add(:recovery_started) }
+  if not tasks.is_canceled() { Starts.add(:recovery_started) }
   supervisor.recover()
 }
 
@@ -106,7 +106,7 @@ fn perform(supervisor: Supervisor, devices: [Device], index: Int, action: Action
     :transfer(pick) =
       action.kind else return :recovered(recover(supervisor) catch _ { return :not_recovered })
 
-    Journal.add(:queued(index))
+    Starts.add(:queued(index))
     _ = supervisor.transfer(devices[pick % devices.size], [u8(index)]) catch e {
       return :not_sent(e)
     }
@@ -155,7 +155,7 @@ fn expect_honest_endings(parts: Parts, endings: [Ending], events: [BusEvent]) {
 
 // Each device gets its transfers in the order that they were queued.
 fn expect_transfers_in_order(parts: Parts, actions: [Action], events: [BusEvent]) {
-  queued = Journal.all().filter_map(entry => if entry is :queued(index) { index } else { none })
+  queued = Starts.all().filter_map(start => if start is :queued(index) { index } else { none })
   for device in 0..parts.size {
     sent = events.filter_map(event => match event {
       :transfer(name, [index]) if name == "{device}" and index < actions.size => Int(index)
@@ -172,8 +172,8 @@ fn expect_transfers_in_order(parts: Parts, actions: [Action], events: [BusEvent]
 fn expect_handlers_once(parts: Parts) {
   order = turn_order(tree_of(parts), indexes(parts.size))
   var started = List<Int>()
-  for entry in Journal.all() {
-    match entry {
+  for start in Starts.all() {
+    match start {
       :queued(_) => {}
       :recovery_started => started.clear()
       :handler_started(index) => {
@@ -212,7 +212,7 @@ test "in any order of tasks, every sound device gets its transfers" (
   parts: Parts,
   actions: Actions,
 ) {
-  (endings, last_report) = with Bus = SlowBus {} {
+  (endings, last_report) = with Bus = OneCallBus {} {
     supervise(supervisor => {
       devices = register_parts(edit supervisor, parts)
       simulate(
@@ -245,7 +245,7 @@ test "in any order of tasks, every sound device gets its transfers" (
 }
 
 test "whatever the bus loses, a later recovery works" (parts: Parts, actions: Actions) {
-  (endings, last_report) = with Bus = SlowBus {} {
+  (endings, last_report) = with Bus = OneCallBus {} {
     supervise(supervisor => {
       devices = register_parts(edit supervisor, parts)
 

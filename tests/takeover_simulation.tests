@@ -4,12 +4,9 @@
 import reinit { Bus, Device, Link, Supervisor, TransferError, supervise }
 import tasks
 import ./helpers/buses { TimedBus }
-import ./helpers/timeline { Slots, Timeline }
+import ./helpers/timeline { Slots, Timeline, tick }
 
-with reinit, Timeline = Slots.new(), Journal = Entries {}
-
-// Times are multiples of half a transfer, so that many things happen at the same moment.
-const tick = 5ms
+with reinit, Timeline = Slots.new(), Takeovers = TakeoverLog {}
 
 type Ticks = Int where 0 <= it <= 20
 type Pick = Int where 0 <= it < 3
@@ -24,42 +21,48 @@ type Call = transfer | recover | suspend | restore
 data Action { at: Ticks, call: Call, device: Pick, time_limit: Ticks? }
 type Actions = List<Action> where it.size <= 5
 
-shared port Journal = Entries { begin_recovery, end_handler, recovery_starts, handler_ended_at }
+// When each recovery started, and when the latest handler ended.
+shared port Takeovers = TakeoverLog {
+  begin_recovery,
+  end_handler,
+  recovery_starts,
+  handler_ended_at,
+}
 
-type Entries { starts: List<Int> = [], ended_at: Int = 0 }
+type TakeoverLog { starts: List<Int> = [], ended_at: Int = 0 }
 
-fn Entries.begin_recovery(edit self, now: Int) { @starts.push(now) }
+fn TakeoverLog.begin_recovery(edit self, now: Int) { @starts.push(now) }
 
-fn Entries.end_handler(edit self, now: Int) { @ended_at = now }
+fn TakeoverLog.end_handler(edit self, now: Int) { @ended_at = now }
 
-fn Entries.recovery_starts(self) -> List<Int> { @starts }
+fn TakeoverLog.recovery_starts(self) -> List<Int> { @starts }
 
-fn Entries.handler_ended_at(self) -> Int { @ended_at }
+fn TakeoverLog.handler_ended_at(self) -> Int { @ended_at }
 
 // Passes each call on, once it has checked it. A handler's request is the number of recoveries that
 // had started when that handler did.
-type CheckedBus {}
+type TakeoverCheck {}
 
-CheckedBus is Bus {
+TakeoverCheck is Bus {
   fn reset(self) -> Bus.reset {
     // The reset waits for a handler to end, and for nothing else.
-    started_at = Journal.recovery_starts().last() else panic("only a recovery resets the bus")
-    expect Timeline.now() == max(started_at, Journal.handler_ended_at())
+    started_at = Takeovers.recovery_starts().last() else panic("only a recovery resets the bus")
+    expect Timeline.now() == max(started_at, Takeovers.handler_ended_at())
     Bus.reset()
   }
 
   fn transfer(self, device: Str, request: [u8]) -> Bus.transfer {
-    expect request == "queued" or request == "{Journal.recovery_starts().size}"
+    expect request == "queued" or request == "{Takeovers.recovery_starts().size}"
     Bus.transfer(device, request)
   }
 }
 
 fn send(link: Link, recoveries: Int) {
   made_at = Timeline.now()
-  is_late = Journal.recovery_starts().size > recoveries
+  is_late = Takeovers.recovery_starts().size > recoveries
   var error: TransferError? = none
   _ = link.transfer("{recoveries}") catch e { error = e }
-  match Journal.recovery_starts().get(recoveries) {
+  match Takeovers.recovery_starts().get(recoveries) {
     // Once a recovery has started, the request takes no more time.
     some(started_at) => expect Timeline.now() == max(made_at, started_at)
     // Until then, only a cancel that reaches it makes it fail.
@@ -78,7 +81,7 @@ fn make_move(link: Link, move: Move, recoveries: Int) {
 }
 
 fn set_up(link: Link, driver: [Step]) {
-  recoveries = Journal.recovery_starts().size
+  recoveries = Takeovers.recovery_starts().size
   for step in driver {
     match step.shield {
       :unshielded => make_move(link, step.move, recoveries)
@@ -87,11 +90,11 @@ fn set_up(link: Link, driver: [Step]) {
     }
   }
 
-  Journal.end_handler(Timeline.now())
+  Takeovers.end_handler(Timeline.now())
 }
 
 fn recover(supervisor: Supervisor) -> List<Text> {
-  if not tasks.is_canceled() { Journal.begin_recovery(Timeline.now()) }
+  if not tasks.is_canceled() { Takeovers.begin_recovery(Timeline.now()) }
   supervisor.recover().resumed
 }
 
@@ -114,7 +117,7 @@ test "once a recovery has started, no earlier handler gets the bus or holds it" 
   hangs_at: Ticks?,
 ) {
   with Bus = TimedBus { hangs_at: hangs_at.map(ticks => (tick * (ticks + 10)).ms()) } {
-    with Bus = CheckedBus {} {
+    with Bus = TakeoverCheck {} {
       supervise(supervisor => {
         var devices = List<Device>()
         for index, each_driver in drivers {

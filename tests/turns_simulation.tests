@@ -4,12 +4,9 @@
 import reinit { Bus, Device, HandlerFailed, Link, Supervisor, TransferError, supervise }
 import tasks
 import ./helpers/buses { TimedBus }
-import ./helpers/timeline { Slot, Slots, Timeline }
+import ./helpers/timeline { Slot, Slots, Timeline, tick }
 
-with reinit, Timeline = Slots.new(), Journal = Entries {}
-
-// Times are multiples of half a transfer, so that many things happen at the same moment.
-const tick = 5ms
+with reinit, Timeline = Slots.new(), Requests = RequestLog {}
 
 type Ticks = Int where 0 <= it <= 30
 type Pick = Int where 0 <= it < 3
@@ -24,32 +21,33 @@ type Drivers = List<Driver> where 2 <= it.size <= 3
 data Burst { at: Ticks, device: Pick, extra: Pick, time_limit: Ticks?, is_canceled: Bool }
 type Bursts = List<Burst> where it.size <= 4
 
-// A request, whose label is its position in the journal. A handler's has no device.
+// A request, whose label is its position in the log. A handler's has no device.
 data Call { label: Text, device: Int?, made_at: Int, ended_at: Int? = none }
 
-shared port Journal = Entries { begin, end, resume, calls, waiting_from }
+// When each request was made and ended, and when each device resumed.
+shared port Requests = RequestLog { begin, end, resume, calls, waiting_from }
 
-type Entries { list: List<Call> = [], resumed_at: Map<Int, Int> = Map() }
+type RequestLog { list: List<Call> = [], resumed_at: Map<Int, Int> = Map() }
 
-fn Entries.begin(edit self, device: Int?, now: Int) -> Int {
+fn RequestLog.begin(edit self, device: Int?, now: Int) -> Int {
   @list.push(Call { label: "{@list.size}", device, made_at: now })
   @list.size - 1
 }
 
-fn Entries.end(edit self, index: Int, now: Int) { @list[index].ended_at = now }
+fn RequestLog.end(edit self, index: Int, now: Int) { @list[index].ended_at = now }
 
-fn Entries.resume(edit self, device: Int, now: Int) { @resumed_at[device] = now }
+fn RequestLog.resume(edit self, device: Int, now: Int) { @resumed_at[device] = now }
 
-fn Entries.calls(self) -> List<Call> { @list }
+fn RequestLog.calls(self) -> List<Call> { @list }
 
 // When a request began to count as waiting. That's never, if its device stayed paused.
-fn Entries.waiting_from(self, call: Call) -> Int? {
+fn RequestLog.waiting_from(self, call: Call) -> Int? {
   device = call.device else return call.made_at
   max(call.made_at, try @resumed_at.get(device))
 }
 
 fn record(device: Int?, transfer: fn(Str) -> List<u8> fails TransferError) {
-  index = Journal.begin(device, Timeline.now())
+  index = Requests.begin(device, Timeline.now())
   label = "{index}"
   _ = transfer(label) catch e {
     // One that's canceled between leaving the queue and calling the Bus has had the bus too.
@@ -58,7 +56,7 @@ fn record(device: Int?, transfer: fn(Str) -> List<u8> fails TransferError) {
     }
   }
 
-  Journal.end(index, Timeline.now())
+  Requests.end(index, Timeline.now())
 }
 
 fn send(link: Link) { record(none, label => link.transfer(label)) }
@@ -77,7 +75,7 @@ fn register_drivers(edit supervisor: Supervisor, drivers: [Driver]) -> List<Devi
       }
 
       if driver.is_broken { fail HandlerFailed { reason: "broken" } }
-      Journal.resume(index, Timeline.now())
+      Requests.resume(index, Timeline.now())
     })
 
     devices.push(device)
@@ -111,7 +109,7 @@ fn expect_fair_wait(calls: [Call], position: Int, slots: [Slot]) {
   own_slot = slots.first_where(slot => slot.label == call.label)
   expect slots.count(slot => slot.label == call.label) <= 1
 
-  from = Journal.waiting_from(call) else {
+  from = Requests.waiting_from(call) else {
     expect own_slot is none
     return
   }
@@ -158,6 +156,6 @@ test "neither kind of transfer waits for two of the other in a row, or for an id
     })
   }
 
-  calls = Journal.calls()
+  calls = Requests.calls()
   for position in 0..calls.size { expect_fair_wait(calls, position, Timeline.all()) }
 }

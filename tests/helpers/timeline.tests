@@ -48,3 +48,6 @@ pub fn settle() { _ = tasks.sleep(1s) }
 
 // This is longer than any time limit that the package might wrongly set.
 pub const year: Duration = 24h * 365
+
+// Generated times are multiples of half a transfer, so that many things happen at the same moment.
+pub const tick = 5ms
