@@ -2,10 +2,10 @@
 
 import reinit { Bus, Device, Link, Report, Supervisor, supervise }
 import tasks
-import ./helpers/buses { TimedBus }
-import ./helpers/devices { send_name, suspended }
-import ./helpers/greenhouse { HandlerCalls, Handlers, register_greenhouse }
-import ./helpers/timeline { Slots, Timeline, back_to_back, sleep_until }
+import ../helpers/buses { TimedBus }
+import ../helpers/devices { send_name, suspended }
+import ../helpers/greenhouse { HandlerCalls, Handlers, register_greenhouse }
+import ../helpers/timeline { Slots, Timeline, back_to_back, sleep_until }
 
 with reinit, Timeline = Slots.new(), Handlers = HandlerCalls.new()
 

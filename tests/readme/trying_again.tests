@@ -1,9 +1,10 @@
-// What's left after a recovery has failed, until its caller tries again.
+// README.md's advice on trying again: what's left after a recovery has failed, until its caller
+// does.
 
 import reinit { Bus, supervise }
 import tasks
-import ./helpers/buses { TimedBus }
-import ./helpers/timeline { Slots, Timeline, sleep_until, year }
+import ../helpers/buses { TimedBus }
+import ../helpers/timeline { Slots, Timeline, sleep_until, year }
 
 with reinit, Timeline = Slots.new()
 

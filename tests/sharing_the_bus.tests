@@ -1,4 +1,4 @@
-// Handlers' transfers and queued transfers take turns on the bus. V1, V2 and so on are queued for a
+// Handlers' transfers and queued transfers alternate on the bus. V1, V2 and so on are queued for a
 // valve, and S1, S2 and so on are sent by the handler of a sensor that's registered after it.
 
 import reinit { Bus, Device, Link, Paused, Report, Supervisor, TransferError, supervise }

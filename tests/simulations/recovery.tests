@@ -6,8 +6,8 @@ import reinit {
   supervise,
 }
 import tasks
-import ./helpers/order_model { turn_order }
-import ./helpers/trees { Part, indexes, register_tree, tree_of }
+import ../helpers/order_model { turn_order }
+import ../helpers/trees { Part, indexes, register_tree, tree_of }
 
 with reinit, Wire = WireProbe {}, Starts = StartLog {}
 

@@ -1,10 +1,10 @@
-// Generated handlers and backlogs, in any order of tasks. The rules for taking turns are checked
+// Generated handlers and backlogs, in any order of tasks. The rules for alternating are checked
 // against when each request was made and when the bus carried it.
 
 import reinit { Bus, Device, HandlerFailed, Link, Supervisor, TransferError, supervise }
 import tasks
-import ./helpers/buses { TimedBus }
-import ./helpers/timeline { Slot, Slots, Timeline, tick }
+import ../helpers/buses { TimedBus }
+import ../helpers/timeline { Slot, Slots, Timeline, tick }
 
 with reinit, Timeline = Slots.new(), Requests = RequestLog {}
 

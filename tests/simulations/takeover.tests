@@ -3,8 +3,8 @@
 
 import reinit { Bus, Device, Link, Supervisor, TransferError, supervise }
 import tasks
-import ./helpers/buses { TimedBus }
-import ./helpers/timeline { Slots, Timeline, tick }
+import ../helpers/buses { TimedBus }
+import ../helpers/timeline { Slots, Timeline, tick }
 
 with reinit, Timeline = Slots.new(), Takeovers = TakeoverLog {}
 

@@ -3,8 +3,8 @@
 
 import reinit { Bus, Device, Supervisor, supervise }
 import tasks
-import ./helpers/buses { BlockingBus }
-import ./helpers/timeline { Slots, Timeline, sleep_until }
+import ../helpers/buses { BlockingBus }
+import ../helpers/timeline { Slots, Timeline, sleep_until }
 
 with reinit, Timeline = Slots.new()
 

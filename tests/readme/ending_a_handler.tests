@@ -2,9 +2,9 @@
 
 import reinit { Bus, Link, Paused, Report, supervise }
 import tasks
-import ./helpers/buses { TimedBus }
-import ./helpers/devices { register_valve, resumed, suspended }
-import ./helpers/timeline { Slots, Timeline, at }
+import ../helpers/buses { TimedBus }
+import ../helpers/devices { register_valve, resumed, suspended }
+import ../helpers/timeline { Slots, Timeline, at }
 
 with reinit, Timeline = Slots.new()
 

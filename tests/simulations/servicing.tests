@@ -6,10 +6,10 @@ import reinit {
   TransferError, supervise,
 }
 import tasks
-import ./helpers/buses { TimedBus }
-import ./helpers/state_model { Devices, Model }
-import ./helpers/timeline { Slots, Timeline, tick }
-import ./helpers/trees { Part, indexes, register_tree, tree_of }
+import ../helpers/buses { TimedBus }
+import ../helpers/state_model { Devices, Model }
+import ../helpers/timeline { Slots, Timeline, tick }
+import ../helpers/trees { Part, indexes, register_tree, tree_of }
 
 with reinit, Timeline = Slots.new(), Model = Devices.new()
 
