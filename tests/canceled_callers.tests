@@ -1,8 +1,8 @@
-// A caller that keeps retrying after it has been canceled. That's its own bug, but it mustn't
-// freeze the daemon's other tasks.
+// A caller that's already canceled or out of time when it makes a call.
 
 import reinit { Bus, supervise }
 import tasks { Notify }
+import ./helpers/rig { register_rig }
 
 with reinit
 
@@ -35,6 +35,7 @@ fn retry_lets_others_run<E>(attempt: fn() fails E) -> Bool {
   result
 }
 
+// That's the caller's own bug, but it mustn't freeze the daemon's other tasks.
 test "a canceled caller that keeps retrying doesn't stop other tasks, and changes nothing" {
   call = each(Call.all)
   supervise(supervisor => {
@@ -53,5 +54,49 @@ test "a canceled caller that keeps retrying doesn't stop other tasks, and change
 
     _ = tasks.limit_waits(1s, () => supervisor.transfer(valve, [2]))
     expect Bus.received("valve") == [[2]]
+  })
+}
+
+test "a caller that's out of time is told that nothing was sent, even if the bus is free" {
+  supervise(supervisor => {
+    rig = register_rig(edit supervisor)
+    tasks.limit_waits(1s, () => {
+      _ = tasks.sleep(1m)
+      expect supervisor.transfer(rig.valve, [1]) fails :withdrawn
+    })
+
+    expect Bus.events.is_empty()
+  })
+}
+
+test "a caller that's out of time doesn't start a recovery" {
+  supervise(supervisor => {
+    rig = register_rig(edit supervisor)
+    tasks.limit_waits(1s, () => {
+      _ = tasks.sleep(1m)
+      expect supervisor.recover() fails :canceled
+    })
+
+    _ = supervisor.transfer(rig.valve, [1])
+    expect Bus.events == [:transfer("valve", [1])]
+  })
+}
+
+test "a caller that's out of time doesn't lift a suspension" {
+  supervise(supervisor => {
+    rig = register_rig(edit supervisor)
+    supervisor.suspend(rig.valve)
+    expect tasks.limit_waits(0s, () => supervisor.restore(rig.valve)) fails :canceled
+    expect supervisor.state(rig.valve) == :paused(:suspended) and Bus.events.is_empty()
+  })
+}
+
+test "a caller that's out of time can still suspend a device" {
+  supervise(supervisor => {
+    rig = register_rig(edit supervisor)
+    tasks.limit_waits(0s, () => {
+      supervisor.suspend(rig.valve)
+      expect supervisor.state(rig.valve) == :paused(:suspended)
+    })
   })
 }

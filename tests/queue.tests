@@ -118,18 +118,6 @@ test "a device that's registered after a recovery waits for the next one" {
   })
 }
 
-test "a caller that's out of time is told that nothing was sent, even if the bus is free" {
-  supervise(supervisor => {
-    rig = register_rig(edit supervisor)
-    tasks.limit_waits(1s, () => {
-      _ = tasks.sleep(1m)
-      expect supervisor.transfer(rig.valve, [1]) fails :withdrawn
-    })
-
-    expect Bus.events.is_empty()
-  })
-}
-
 test "a resumed device's transfer isn't cut off when a later handler needs the bus, or ends" {
   needs_bus = each(false, true)
   with Bus = SlowValve {} {

@@ -75,27 +75,6 @@ test "a restore goes on with the next device when its hanging handler is suspend
   }
 }
 
-test "a recovery resets the bus only once a restore's handler has ended" {
-  with Bus = TimedBus {} {
-    supervise(supervisor => {
-      house = register_greenhouse(edit supervisor, :shielded)
-      supervisor.suspend(house.thermometer)
-      _ = tasks.all(
-        () => {
-          expect supervisor.restore(house.thermometer) fails :superseded
-        },
-        () => {
-          expect at(1, () => supervisor.restore(house.fan)) fails :superseded
-          expect Timeline.now() == 2
-        },
-        () => at(2, () => supervisor.recover()),
-      )
-    })
-  }
-
-  expect Timeline.all()[..2] == back_to_back(100, ["reset", "mux"])
-}
-
 test "a failure is the reason again once a suspension is lifted, until the handler succeeds" {
   Bus.unplug("valve")
   supervise(supervisor => {
@@ -130,15 +109,6 @@ test "a restore serves a device that a failed reset left paused, or that was reg
     expect Bus.events
       == ["outer", "inner", "sensor", "late"].map(name => BusEvent.transfer(name, setup))
     expect supervisor.state(rig.valve) == :paused(:not_set_up)
-  })
-}
-
-test "a caller that's out of time doesn't lift a suspension" {
-  supervise(supervisor => {
-    rig = register_rig(edit supervisor)
-    supervisor.suspend(rig.valve)
-    expect tasks.limit_waits(0s, () => supervisor.restore(rig.valve)) fails :canceled
-    expect supervisor.state(rig.valve) == :paused(:suspended) and Bus.events.is_empty()
   })
 }
 

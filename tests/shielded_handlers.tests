@@ -1,14 +1,16 @@
-// Handlers that shield themselves from cancels. A fan and then an unrelated valve are registered.
+// Handlers that shield themselves from cancels, by `as_cleanup` or `tasks.uncanceled`.
 
 import reinit { Bus, Device, Link, Report, Supervisor, TransferError, supervise }
 import tasks { Notify }
-import ./helpers/buses { TimedBus }
+import ./helpers/buses { SlowReset, SlowTransfers, TimedBus }
 import ./helpers/devices { register_valve, resumed, suspended }
-import ./helpers/timeline { Slot, Slots, Timeline, at, back_to_back, sleep_until }
+import ./helpers/greenhouse { HandlerCalls, Handlers, mux_suspended, register_greenhouse }
+import ./helpers/rig { configure, recover_twice, setup }
+import ./helpers/timeline { Slot, Slots, Timeline, at, back_to_back, settle, sleep_until, year }
 
-with reinit, Timeline = Slots.new(), Failures = FailureLog {}
+with reinit, Timeline = Slots.new(), Handlers = HandlerCalls.new(), Failures = FailureLog {}
 
-const only_valve = Report { resumed: ["valve"], paused: [suspended("fan")] }
+const fan_suspended = Report { resumed: ["valve"], paused: [suspended("fan")] }
 
 // The fan's requests that failed, and when.
 shared port Failures = FailureLog { add, all }
@@ -119,7 +121,7 @@ test "a suspension alone lets a shielded handler send, and doesn't cut it off" {
       _ = register_valve(edit supervisor)
       _ = tasks.all(
         () => {
-          expect at(0, () => supervisor.recover()) == (only_valve, 170)
+          expect at(0, () => supervisor.recover()) == (fan_suspended, 170)
         },
         () => at(suspended_at, () => supervisor.suspend(fan)),
       )
@@ -151,7 +153,7 @@ test "a recovery takes the bus from a shielded handler that a suspension had let
       _ = register_valve(edit supervisor)
       _ = tasks.all(
         () => {
-          expect recover_again_at(100, supervisor) == (only_valve, 210)
+          expect recover_again_at(100, supervisor) == (fan_suspended, 210)
         },
         () => at(80, () => supervisor.suspend(fan)),
       )
@@ -220,4 +222,186 @@ test "a recovery cuts off one of a shielded handler's two requests, and withdraw
     Failure { label: "F1", error: :unconfirmed, at: 55 },
     Failure { label: "F2", error: :withdrawn, at: 55 },
   ]
+}
+
+// A handler that won't be canceled, and succeeds even if its setup is withdrawn.
+fn warm_up_and_configure(link: Link, time: Duration) {
+  tasks.uncanceled(2 * time, () => {
+    resets = Bus.reset.calls.size
+    _ = tasks.sleep(time)
+    configure(link) catch :withdrawn {}
+    expect Bus.reset.calls.size == resets
+  })
+}
+
+test "a handler that won't be canceled ends before the next reset, and resumes nothing" {
+  supervise(supervisor => {
+    heater = supervisor.register("heater", link => warm_up_and_configure(link, 1m))
+    _ = tasks.all(
+      () => recover_twice(supervisor),
+      () => {
+        settle()
+        supervisor.transfer(heater, [1])
+      },
+    )
+
+    expect Bus.events == [:reset, :reset, :transfer("heater", setup), :transfer("heater", [1])]
+  })
+}
+
+test "a recovery waits for an earlier one's handler, however long that takes" {
+  supervise(supervisor => {
+    _ = supervisor.register("heater", link => warm_up_and_configure(link, year))
+    expect recover_twice(supervisor) == ["heater"]
+    expect Bus.events == [:reset, :reset, :transfer("heater", setup)]
+  })
+}
+
+test "a suspension lets a shielded handler send, even if its recovery had run out of time" {
+  supervise(supervisor => {
+    heater = supervisor.register("heater", link => warm_up_and_configure(link, 1m))
+    _ = tasks.all(
+      () => {
+        expect tasks.limit_waits(500ms, () => supervisor.recover()) fails :canceled
+      },
+      () => {
+        settle()
+        supervisor.suspend(heater)
+      },
+    )
+
+    expect Bus.events == [:reset, :transfer("heater", setup)]
+  })
+}
+
+test "a recovery takes the bus from a shielded handler, even if its own had run out of time" {
+  supervise(supervisor => {
+    _ = supervisor.register("heater", link => warm_up_and_configure(link, 1m))
+    _ = tasks.all(
+      () => {
+        expect tasks.limit_waits(500ms, () => supervisor.recover()) fails :superseded
+      },
+      () => {
+        settle()
+        supervisor.recover()
+      },
+    )
+
+    expect Bus.events == [:reset, :reset, :transfer("heater", setup)]
+  })
+}
+
+test "a recovery that runs out of time behind an earlier one never resets the bus" {
+  supervise(supervisor => {
+    heater = supervisor.register("heater", link => warm_up_and_configure(link, 1m))
+    _ = tasks.all(
+      () => { expect supervisor.recover() fails :superseded },
+      () => {
+        settle()
+        expect tasks.limit_waits(1s, () => supervisor.recover()) fails :canceled
+      },
+    )
+
+    expect tasks.limit_waits(1h, () => supervisor.transfer(heater, [1])) fails :withdrawn
+    expect Bus.events == [:reset]
+    expect supervisor.recover().resumed == ["heater"]
+  })
+}
+
+test "a recovery keeps the first transfer in the queue, and withdraws a shielded handler's behind it" {
+  with Bus = SlowTransfers {} {
+    supervise(supervisor => {
+      valve = supervisor.register("valve", _ => {})
+      _ = supervisor.register("heater", link => tasks.uncanceled(1h, () => {
+        _ = tasks.sleep(3s)
+        configure(link)
+      }))
+
+      _ = tasks.all(
+        () => { expect supervisor.recover() fails :superseded },
+        () => {
+          // When this transfer ends, the queue has the valve's next one, and then the heater's
+          // setup. The recovery pauses the valve's before either can run.
+          _ = tasks.sleep(1s)
+          _ = supervisor.transfer(valve, [1])
+          supervisor.recover()
+        },
+        () => {
+          _ = tasks.sleep(2s)
+          supervisor.transfer(valve, [2])
+        },
+      )
+    })
+  }
+
+  expect Bus.events == [
+    :reset,
+    :transfer("valve", [1]),
+    :reset,
+    :transfer("valve", [2]),
+    :transfer("heater", setup),
+  ]
+}
+
+test "a recovery that pauses the transfer whose turn it is doesn't let a shielded handler's go" {
+  is_due = Notify.new()
+  with Bus = SlowReset {} {
+    supervise(supervisor => {
+      valve = supervisor.register("valve", _ => is_due.wake_all())
+      _ = supervisor.register("heater", link => tasks.uncanceled(1h, () => configure(link)))
+      _ = tasks.all(
+        () => { expect supervisor.recover() fails :superseded },
+        () => {
+          // The valve's transfer is woken as the valve resumes, and the heater's setup has to wait
+          // for it. But this recovery pauses it before it can run.
+          _ = is_due.wait()
+          tasks.limit_waits(2m, () => supervisor.recover())
+        },
+        () => {
+          settle()
+          supervisor.transfer(valve, [1])
+        },
+      )
+    })
+  }
+
+  expect Bus.events == [:reset, :reset, :transfer("valve", [1]), :transfer("heater", setup)]
+}
+
+test "a recovery waits for a suspended handler that won't be canceled, and ignores its success" {
+  with Bus = TimedBus {} {
+    supervise(supervisor => {
+      house = register_greenhouse(edit supervisor, :shielded)
+      _ = tasks.all(
+        () => {
+          expect at(0, () => supervisor.recover()) == (mux_suspended, 180)
+        },
+        () => at(65, () => supervisor.suspend(house.mux)),
+      )
+    })
+  }
+
+  expect Timeline.all()
+    == back_to_back(0, ["reset", "mux"]) + back_to_back(160, ["thermometer", "valve"])
+}
+
+test "a recovery resets the bus only once a restore's handler has ended" {
+  with Bus = TimedBus {} {
+    supervise(supervisor => {
+      house = register_greenhouse(edit supervisor, :shielded)
+      supervisor.suspend(house.thermometer)
+      _ = tasks.all(
+        () => {
+          expect supervisor.restore(house.thermometer) fails :superseded
+        },
+        () => {
+          expect at(1, () => supervisor.restore(house.fan)) fails :superseded
+          expect Timeline.now() == 2
+        },
+        () => at(2, () => supervisor.recover()),
+      )
+    })
+  }
+
+  expect Timeline.all()[..2] == back_to_back(100, ["reset", "mux"])
 }

@@ -4,16 +4,11 @@ import reinit { Bus, DeviceState, Report, supervise }
 import tasks
 import ./helpers/buses { TimedBus }
 import ./helpers/devices { suspended }
-import ./helpers/greenhouse { HandlerCalls, Handlers, all_four, behind_mux, register_greenhouse }
+import ./helpers/greenhouse { HandlerCalls, Handlers, all_four, mux_suspended, register_greenhouse }
 import ./helpers/rig { configure, register_rig }
 import ./helpers/timeline { Slot, Slots, Timeline, at, back_to_back, sleep_until }
 
 with reinit, Timeline = Slots.new(), Handlers = HandlerCalls.new()
-
-const only_valve = Report {
-  resumed: ["valve"],
-  paused: [suspended("mux"), behind_mux("thermometer"), behind_mux("fan")],
-}
 
 test "suspending pauses a whole branch and nothing else, and doing it again changes nothing" {
   supervise(supervisor => {
@@ -35,7 +30,7 @@ test "recoveries call no handler in a suspended branch" {
     supervise(supervisor => {
       house = register_greenhouse(edit supervisor)
       supervisor.suspend(house.mux)
-      for _ in 0..2 { expect supervisor.recover() == only_valve }
+      for _ in 0..2 { expect supervisor.recover() == mux_suspended }
     })
   }
 
@@ -53,7 +48,7 @@ test "a transfer that a suspension left to finish is still cut off by a recovery
         () => {
           sleep_until(2)
           supervisor.suspend(house.mux)
-          expect at(5, () => supervisor.recover()) == (only_valve, 65)
+          expect at(5, () => supervisor.recover()) == (mux_suspended, 65)
         },
       )
     })
@@ -112,7 +107,9 @@ test "suspending a multiplexer cuts off a handler behind it, and the recovery go
     supervise(supervisor => {
       house = register_greenhouse(edit supervisor)
       _ = tasks.all(
-        () => { expect at(0, () => supervisor.recover()) == (only_valve, 75) },
+        () => {
+          expect at(0, () => supervisor.recover()) == (mux_suspended, 75)
+        },
         () => at(65, () => supervisor.suspend(house.mux)),
       )
     })
@@ -139,23 +136,6 @@ test "a suspension doesn't disturb a handler outside its branch" {
   }
 
   expect Timeline.all() == back_to_back(0, ["reset", "mux", "thermometer"])
-}
-
-test "a recovery waits for a suspended handler that won't be canceled, and ignores its success" {
-  with Bus = TimedBus {} {
-    supervise(supervisor => {
-      house = register_greenhouse(edit supervisor, :shielded)
-      _ = tasks.all(
-        () => {
-          expect at(0, () => supervisor.recover()) == (only_valve, 180)
-        },
-        () => at(65, () => supervisor.suspend(house.mux)),
-      )
-    })
-  }
-
-  expect Timeline.all()
-    == back_to_back(0, ["reset", "mux"]) + back_to_back(160, ["thermometer", "valve"])
 }
 
 test "in any order of tasks, a suspended handler's waiting request isn't sent" {
@@ -186,15 +166,5 @@ test "a device that's registered behind a suspended one is paused, even before a
     late = supervisor.register("late", behind: rig.inner, link => configure(link))
     expect supervisor.state(late) == :paused(:behind("inner"))
     expect tasks.limit_waits(1h, () => supervisor.transfer(late, [1])) fails :withdrawn
-  })
-}
-
-test "a caller that's out of time can still suspend a device" {
-  supervise(supervisor => {
-    rig = register_rig(edit supervisor)
-    tasks.limit_waits(0s, () => {
-      supervisor.suspend(rig.valve)
-      expect supervisor.state(rig.valve) == :paused(:suspended)
-    })
   })
 }

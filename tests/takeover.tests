@@ -1,36 +1,13 @@
-// A recovery that starts while the bus is busy, or while another recovery is running.
+// A recovery that takes over from a transfer or another recovery, or from one that has stopped.
 
-import reinit { Bus, Link, Supervisor, supervise }
+import reinit { Bus, supervise }
 import sim
-import tasks { Notify }
-import ./helpers/buses { FailingReset, SlowReset, SlowTransfers }
-import ./helpers/rig { configure, register_rig, setup }
-import ./helpers/timeline { settle, year }
+import tasks
+import ./helpers/buses { FailingReset, SlowReset }
+import ./helpers/rig { configure, recover_twice, register_rig, setup }
+import ./helpers/timeline { settle }
 
 with reinit
-
-// Starts a recovery, and another once that's waiting. Returns the devices that the second resumed.
-fn recover_twice(supervisor: Supervisor) -> List<Text> {
-  (_, report) = tasks.all(
-    () => { expect supervisor.recover() fails :superseded },
-    () => {
-      settle()
-      supervisor.recover()
-    },
-  )
-
-  report.resumed
-}
-
-// A handler that won't be canceled, and succeeds even if its setup is withdrawn.
-fn warm_up_and_configure(link: Link, time: Duration) {
-  tasks.uncanceled(2 * time, () => {
-    resets = Bus.reset.calls.size
-    _ = tasks.sleep(time)
-    configure(link) catch :withdrawn {}
-    expect Bus.reset.calls.size == resets
-  })
-}
 
 test "a second recovery abandons the first, and runs each handler once" {
   supervise(supervisor => {
@@ -56,80 +33,6 @@ test "a second recovery abandons the first, and runs each handler once" {
   })
 }
 
-test "a handler that won't be canceled ends before the next reset, and resumes nothing" {
-  supervise(supervisor => {
-    heater = supervisor.register("heater", link => warm_up_and_configure(link, 1m))
-    _ = tasks.all(
-      () => recover_twice(supervisor),
-      () => {
-        settle()
-        supervisor.transfer(heater, [1])
-      },
-    )
-
-    expect Bus.events == [:reset, :reset, :transfer("heater", setup), :transfer("heater", [1])]
-  })
-}
-
-test "a recovery waits for an earlier one's handler, however long that takes" {
-  supervise(supervisor => {
-    _ = supervisor.register("heater", link => warm_up_and_configure(link, year))
-    expect recover_twice(supervisor) == ["heater"]
-    expect Bus.events == [:reset, :reset, :transfer("heater", setup)]
-  })
-}
-
-test "a suspension lets a shielded handler send, even if its recovery had run out of time" {
-  supervise(supervisor => {
-    heater = supervisor.register("heater", link => warm_up_and_configure(link, 1m))
-    _ = tasks.all(
-      () => {
-        expect tasks.limit_waits(500ms, () => supervisor.recover()) fails :canceled
-      },
-      () => {
-        settle()
-        supervisor.suspend(heater)
-      },
-    )
-
-    expect Bus.events == [:reset, :transfer("heater", setup)]
-  })
-}
-
-test "a recovery takes the bus from a shielded handler, even if its own had run out of time" {
-  supervise(supervisor => {
-    _ = supervisor.register("heater", link => warm_up_and_configure(link, 1m))
-    _ = tasks.all(
-      () => {
-        expect tasks.limit_waits(500ms, () => supervisor.recover()) fails :superseded
-      },
-      () => {
-        settle()
-        supervisor.recover()
-      },
-    )
-
-    expect Bus.events == [:reset, :reset, :transfer("heater", setup)]
-  })
-}
-
-test "a recovery that runs out of time behind an earlier one never resets the bus" {
-  supervise(supervisor => {
-    heater = supervisor.register("heater", link => warm_up_and_configure(link, 1m))
-    _ = tasks.all(
-      () => { expect supervisor.recover() fails :superseded },
-      () => {
-        settle()
-        expect tasks.limit_waits(1s, () => supervisor.recover()) fails :canceled
-      },
-    )
-
-    expect tasks.limit_waits(1h, () => supervisor.transfer(heater, [1])) fails :withdrawn
-    expect Bus.events == [:reset]
-    expect supervisor.recover().resumed == ["heater"]
-  })
-}
-
 test "a recovery cuts off a transfer that hangs, and keeps the ones that are queued" {
   supervise(supervisor => {
     rig = register_rig(edit supervisor)
@@ -151,19 +54,6 @@ test "a recovery cuts off a transfer that hangs, and keeps the ones that are que
     )
 
     expect Bus.received("valve") == [setup, [2]]
-  })
-}
-
-test "a caller that's out of time doesn't start a recovery" {
-  supervise(supervisor => {
-    rig = register_rig(edit supervisor)
-    tasks.limit_waits(1s, () => {
-      _ = tasks.sleep(1m)
-      expect supervisor.recover() fails :canceled
-    })
-
-    _ = supervisor.transfer(rig.valve, [1])
-    expect Bus.events == [:transfer("valve", [1])]
   })
 }
 
@@ -205,64 +95,4 @@ test "a reset that's cut off isn't reported as one that failed" {
       )
     })
   }
-}
-
-test "a recovery keeps the first transfer in the queue, and withdraws a shielded handler's behind it" {
-  with Bus = SlowTransfers {} {
-    supervise(supervisor => {
-      valve = supervisor.register("valve", _ => {})
-      _ = supervisor.register("heater", link => tasks.uncanceled(1h, () => {
-        _ = tasks.sleep(3s)
-        configure(link)
-      }))
-
-      _ = tasks.all(
-        () => { expect supervisor.recover() fails :superseded },
-        () => {
-          // When this transfer ends, the queue has the valve's next one, and then the heater's
-          // setup. The recovery pauses the valve's before either can run.
-          _ = tasks.sleep(1s)
-          _ = supervisor.transfer(valve, [1])
-          supervisor.recover()
-        },
-        () => {
-          _ = tasks.sleep(2s)
-          supervisor.transfer(valve, [2])
-        },
-      )
-    })
-  }
-
-  expect Bus.events == [
-    :reset,
-    :transfer("valve", [1]),
-    :reset,
-    :transfer("valve", [2]),
-    :transfer("heater", setup),
-  ]
-}
-
-test "a recovery that pauses the transfer whose turn it is doesn't let a shielded handler's go" {
-  is_due = Notify.new()
-  with Bus = SlowReset {} {
-    supervise(supervisor => {
-      valve = supervisor.register("valve", _ => is_due.wake_all())
-      _ = supervisor.register("heater", link => tasks.uncanceled(1h, () => configure(link)))
-      _ = tasks.all(
-        () => { expect supervisor.recover() fails :superseded },
-        () => {
-          // The valve's transfer is woken as the valve resumes, and the heater's setup has to wait
-          // for it. But this recovery pauses it before it can run.
-          _ = is_due.wait()
-          tasks.limit_waits(2m, () => supervisor.recover())
-        },
-        () => {
-          settle()
-          supervisor.transfer(valve, [1])
-        },
-      )
-    })
-  }
-
-  expect Bus.events == [:reset, :reset, :transfer("valve", [1]), :transfer("heater", setup)]
 }

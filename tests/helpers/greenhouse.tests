@@ -3,7 +3,7 @@
 
 import reinit { Device, DeviceState, Link, Paused, Report, Supervisor }
 import tasks
-import ./devices { send_name }
+import ./devices { send_name, suspended }
 
 // The devices whose handlers have been called, in order.
 pub shared port Handlers = HandlerCalls { note, called }
@@ -69,3 +69,8 @@ pub fn Greenhouse.states(self, supervisor: Supervisor) -> List<DeviceState> {
 }
 
 pub fn behind_mux(name: Str) -> Paused { Paused { name, reason: :behind("mux") } }
+
+pub const mux_suspended = Report {
+  resumed: ["valve"],
+  paused: [suspended("mux"), behind_mux("thermometer"), behind_mux("fan")],
+}

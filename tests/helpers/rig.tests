@@ -1,6 +1,8 @@
 // The devices and handlers that the tests share.
 
 import reinit { Device, DeviceState, Link, Supervisor }
+import tasks
+import ./timeline { settle }
 
 // The request that the handlers send.
 pub const setup: List<u8> = [0xc0]
@@ -21,4 +23,17 @@ pub fn register_rig(edit supervisor: Supervisor) -> Rig {
 
 pub fn Rig.states(self, supervisor: Supervisor) -> List<DeviceState> {
   [@outer, @inner, @sensor, @valve].map(device => supervisor.state(device))
+}
+
+// Starts a recovery, and another once that's waiting. Returns the devices that the second resumed.
+pub fn recover_twice(supervisor: Supervisor) -> List<Text> {
+  (_, report) = tasks.all(
+    () => { expect supervisor.recover() fails :superseded },
+    () => {
+      settle()
+      supervisor.recover()
+    },
+  )
+
+  report.resumed
 }
