@@ -7,10 +7,10 @@ part of reinit
 fn queue_and_send(purpose: Purpose, device: Device, request: [u8]) -> List<u8> fails TransferError {
   place = join_line(purpose)
 
-  // A recovery keeps a queued transfer that's waiting, so that's only watched once it has the bus.
-  // A handler's is watched while it waits too. Other tasks may run as the watch starts, so it's
-  // already in the queue by then, to keep its place, and doesn't yet have the bus, which a recovery
-  // must be able to deny it.
+  // A queued transfer keeps its place through a recovery, so it's only watched once it has the bus.
+  // A handler's is withdrawn by one, so it's watched while it waits too. Other tasks may run as the
+  // watch starts. By then a handler's must have its place in the queue, but not yet the bus, or it
+  // could be sent after a recovery had started.
   outlasts_recoveries = purpose is :queued(_)
   if outlasts_recoveries { place.wait_for_bus() }
   cancel_if_stopped(:transfer(Traffic.latest_recovery()), () => {

@@ -11,7 +11,7 @@ fn Supervisor.run_recovery(self, job: Job) -> Report fails RecoveryError {
     Bus.reset never called and Traffic.may_run(job) returned true
   } except [self]
 
-  // After the reset, every device gets its turn, in the run order.
+  // After the reset, every device gets its turn.
   claim before Supervisor.give_turns(_, running, positions) {
     Bus.reset returned :done
       and Supervisor.give_turns never called
@@ -88,6 +88,7 @@ fn Supervisor.give_turns(self, job: Job, positions: [Size]) -> Report fails Inte
   // don't get a pass each, since that would let a queued transfer in ahead of the next handler.
   var done = 0
   loop {
+    // The turns so far are the start of the order.
     invariant 0 <= done <= order.size and Traffic.begin_turn.calls.size == done
     invariant Traffic.begin_turn.calls.map(call => call.args.position) == order[..done]
 

@@ -362,6 +362,7 @@ internal fn Scheduler.try_start(edit self, ticket: Notify) -> Bool {
   prove every at in 0..@roster.devices.size {
     not (@roster.is_ready(at) and @roster.is_out_of_service(at))
   } by {
+    // A ready device's multiplexers are all ready, so none of them is suspended.
     suspension_covers_branch(@roster, at)
   }
 
